@@ -1,0 +1,14 @@
+# Notes
+
+## Open questions about the spec
+- **Does a suspended job carry on after the idle moment?** Here it doesn't. It's shed, and its task resumes with the next job that it releases. The acceptance test leaves no room for a stale job, whose deadline may be close and whose work is all still to do.
+- **What happens to a vital job that passes its pessimistic cost?** Here it's cut off and logged, so that it can't make the other vital jobs late. A plant may prefer to let it run, or to trip the burner.
+- **Can a deadline be shorter than a period?** Here a job is always due one period after its release.
+
+## Rules that must always hold
+1. In an accepted set, a vital job that stays within its pessimistic cost is done by its real deadline, whatever the other jobs do.
+2. Routine work is shed only after a vital job has overrun its usual cost. Until then it meets its deadlines too.
+3. Routine work resumes at the next idle moment.
+4. A set is accepted or rejected by exact fractions. No rounding lets in a set that's too heavy, or keeps out one that just fits.
+5. The switch takes the same time however many tasks and jobs there are.
+6. No job vanishes: each one that's shed is in the log, with the overrun that caused it.
