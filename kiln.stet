@@ -3,12 +3,18 @@
 
 pub module
 
+import ./core/fraction
+import ./core/plan
 import ./core/task
 
+// Declaring tasks.
+pub type Task = task.Task
+pub type Ticks = task.Ticks
+pub type Span = task.Span
+pub type InvalidTask = task.InvalidTask
 pub type Flaw = task.Flaw
 
-pub type Span = task.Span
-
-pub type Ticks = task.Ticks
-pub type Task = task.Task
-pub type InvalidTask = task.InvalidTask
+// Accepting a set of them.
+pub type Plan = plan.Plan
+pub type Overload = plan.Overload
+pub type Fraction = fraction.Fraction

@@ -13,6 +13,8 @@ internal fn Fraction.new(take numerator: Integer, take denominator: Integer) -> 
   Fraction { numerator, denominator }
 }
 
+internal fn Fraction.is_over_one(self) -> Bool { @numerator.compare(@denominator) > 0 }
+
 // Returns this fraction of n, rounded down.
 pub fn Fraction.floor_of(self, n: Int) -> Integer {
   claim result.value() * @denominator.value() <= @numerator.value() * n
