@@ -3,7 +3,9 @@
 
 pub module
 
+import ./core/event
 import ./core/fraction
+import ./core/kernel
 import ./core/plan
 import ./core/task
 
@@ -18,3 +20,11 @@ pub type Flaw = task.Flaw
 pub type Plan = plan.Plan
 pub type Overload = plan.Overload
 pub type Fraction = fraction.Fraction
+
+// Running an accepted set, one step at a time.
+pub type Kernel = kernel.Kernel
+pub type Turn = kernel.Turn
+pub type ReleaseError = kernel.ReleaseError
+pub type Job = event.Job
+pub type Event = event.Event
+pub type Happening = event.Happening

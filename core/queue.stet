@@ -12,13 +12,15 @@ const vacant = i128(Int.max_value()) << 64
 // nodes 2i and 2i + 1. Node 0 isn't used.
 internal type Queue { nodes: List<i128> } where nodes.size >= 2
 
-internal data Entry { time: Int, task: Int }
+internal data Entry { time: Int, task: Size }
 
 internal fn Queue.new(task_count: Size) -> Queue {
   Queue { nodes: List.filled(2 * max(task_count, 1), vacant) }
 }
 
 internal fn Queue.is_empty(self) -> Bool { @nodes[1] == vacant }
+
+internal fn Queue.has(self, task: Size) -> Bool { @nodes[@nodes.size / 2 + task] != vacant }
 
 // Returns the entry with the earliest time.
 internal fn Queue.first(self) -> Entry? {

@@ -32,6 +32,7 @@ test "a queue agrees with a list that's searched" (count: TaskCount, steps: List
     }
 
     expect queue.first() == earliest(times)
+    expect every task in 0..count { queue.has(task) == (times[task] is not none) }
   }
 }
 
