@@ -28,3 +28,4 @@ pub type ReleaseError = kernel.ReleaseError
 pub type Job = event.Job
 pub type Event = event.Event
 pub type Happening = event.Happening
+pub type Overrun = event.Overrun

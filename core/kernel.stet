@@ -1,20 +1,31 @@
 // A deadline kernel on a simulated clock. Its caller releases jobs, asks which one to run and says
 // how that went. The kernel never knows a job's cost in advance.
+//
+// Each vital job is put in two queues when it's released, so when one overruns there's nothing to
+// sort or remove: the kernel just reads the other queue. The usual queue is then left as it was,
+// as the record of what was suspended, and is emptied at the next idle moment.
 
-import ./event { Event, Job }
+import ./event { Event, Job, Overrun }
 import ./plan { Plan }
 import ./queue { Queue }
 import ./task { Span, Ticks, max_ticks }
 
 pub type Kernel {
   pub readonly now: Int = 0,
+  // Why routine work is being shed, or none if it isn't.
+  pub readonly overrun: Overrun? = none,
   slots: List<Slot>,
   // Every pending job, by its virtual deadline.
   usual_queue: Queue,
+  // The pending vital jobs, by their real deadlines.
+  vital_queue: Queue,
+  // How many routine jobs are in the usual queue, so that the switch needn't count them.
+  routine_count: Int = 0,
 }
 
 // A task and its latest job. No job outlasts its period, so a task never has two that are pending.
 type Slot {
+  is_vital: Bool,
   period: Span,
   virtual_deadline: Span,
   usual_cost: Span,
@@ -43,6 +54,7 @@ pub ReleaseError is Shown {
 pub fn Kernel.new(plan: Plan) -> Kernel {
   count = plan.tasks.size
   slots = List.filled_by(count, at => Slot {
+    is_vital: plan.tasks[at].is_vital,
     period: plan.tasks[at].period,
     virtual_deadline: plan.virtual_deadlines[at],
     usual_cost: plan.tasks[at].usual_cost,
@@ -50,30 +62,43 @@ pub fn Kernel.new(plan: Plan) -> Kernel {
     job: Job { task: at, number: 0, released: 0, deadline: 0, ticks_used: 0 },
   })
 
-  Kernel { slots, usual_queue: Queue(count) }
+  Kernel { slots, usual_queue: Queue(count), vital_queue: Queue(count) }
 }
 
 // Returns the job that should be running now, or none if the processor is idle.
 pub fn Kernel.running(self) -> Turn? {
-  first = try @usual_queue.first()
+  is_shedding = @overrun is not none
+  first = try if is_shedding { @vital_queue.first() } else { @usual_queue.first() }
   slot = @slots[first.task]
-  Turn { job: slot.job, budget: slot.pessimistic_cost - slot.job.ticks_used }
+  limit = if is_shedding { slot.pessimistic_cost } else { slot.usual_cost }
+  Turn { job: slot.job, budget: limit - slot.job.ticks_used }
 }
 
 // Releases a task's next job now. If that fails, nothing changes.
-pub fn Kernel.release(edit self, task: Size) fails ReleaseError {
+pub fn Kernel.release(edit self, task: Size, log: fn(Event)) fails ReleaseError {
   require task < @slots.size
 
   edit slot = @slots[task]
   if @now < slot.earliest_release { fail :too_soon(slot.earliest_release) }
   if @now > max_ticks { fail :clock_ran_out }
-  if @usual_queue.has(task) { panic("a job in an accepted set outlasted its period") }
 
   deadline = @now + slot.period
-  slot.job = Job { task, number: slot.release_count, released: @now, deadline, ticks_used: 0 }
+  job = Job { task, number: slot.release_count, released: @now, deadline, ticks_used: 0 }
   slot.release_count += 1
   slot.earliest_release = deadline
-  @usual_queue.put(task, @now + slot.virtual_deadline)
+
+  // The slot's own job is left alone, as it may be a suspended one that's still to be reported.
+  if not slot.is_vital and @overrun is some(cause) {
+    log(Event { at: @now, job, what: :shed(cause) })
+    return
+  }
+
+  is_pending = if slot.is_vital { @vital_queue.has(task) } else { @usual_queue.has(task) }
+  if is_pending { panic("a job in an accepted set outlasted its period") }
+
+  slot.job = job
+  if slot.is_vital { @vital_queue.put(task, deadline) } else { @routine_count += 1 }
+  if @overrun is none { @usual_queue.put(task, @now + slot.virtual_deadline) }
 }
 
 // Says that some ticks have passed, and that the running job, if there is one, isn't done.
@@ -84,7 +109,15 @@ pub fn Kernel.advance(edit self, ticks: Ticks, log: fn(Event)) {
   turn = @running() else return
   task = turn.job.task
   @slots[task].job.ticks_used += ticks
-  if ticks == turn.budget { @retire(task, is_done: false, log) }
+  if ticks < turn.budget { return }
+
+  job = @slots[task].job
+  if job.ticks_used == @slots[task].pessimistic_cost {
+    @retire(task, is_done: false, log)
+  } else {
+    overrun = @switch(job)
+    log(Event { at: @now, job, what: :overran(overrun) })
+  }
 }
 
 // Says that some ticks have passed, and that the running job was done at the end of them.
@@ -98,9 +131,36 @@ pub fn Kernel.finish(edit self, ticks: Ticks, log: fn(Event)) {
   @retire(task, is_done: true, log)
 }
 
+// Suspends all routine work, and puts the vital jobs on their real deadlines.
+fn Kernel.switch(edit self, job: Job) -> Overrun {
+  overrun = Overrun { at: @now, job, suspended: @routine_count }
+  @overrun = overrun
+  overrun
+}
+
 fn Kernel.retire(edit self, task: Size, is_done: Bool, log: fn(Event)) {
   job = @slots[task].job
   if @now > job.deadline { panic("a job in an accepted set missed its deadline") }
-  @usual_queue.remove(task)
+  if @slots[task].is_vital { @vital_queue.remove(task) } else { @routine_count -= 1 }
   log(Event { at: @now, job, what: if is_done { :finished } else { :cut_off } })
+
+  match @overrun {
+    none => @usual_queue.remove(task)
+    some(cause) => if @vital_queue.is_empty() {
+      @shed_suspended(cause, log)
+      @overrun = none
+      log(Event { at: @now, job, what: :resumed(cause) })
+    }
+  }
+}
+
+// Empties the usual queue. Its vital jobs have all ended since the switch.
+fn Kernel.shed_suspended(edit self, cause: Overrun, log: fn(Event)) {
+  while @usual_queue.first() is some(first) {
+    @usual_queue.remove(first.task)
+    slot = @slots[first.task]
+    if not slot.is_vital { log(Event { at: @now, job: slot.job, what: :shed(cause) }) }
+  }
+
+  @routine_count = 0
 }

@@ -20,11 +20,19 @@ fn Bench.new() -> Bench {
 
 fn line(event: Event) -> Text {
   name = ["flame", "tally", "trend"][event.job.task]
-  "{event.at} {name}#{event.job.number} {event.what} after {event.job.ticks_used}"
+  what = match event.what {
+    :finished => "finished"
+    :cut_off => "cut off"
+    :overran(overrun) => "suspended {overrun.suspended}"
+    :shed(cause) => "shed for {cause.at}"
+    :resumed(cause) => "ended {cause.at}"
+  }
+
+  "{event.at} {name}#{event.job.number} {what} after {event.job.ticks_used}"
 }
 
 fn Bench.release(edit self, tasks: [Size]) {
-  for task in tasks { @kernel.release(task) }
+  for task in tasks { @kernel.release(task, event => @lines.push(line(event))) }
 }
 
 fn Bench.advance(edit self, ticks: Ticks) {
@@ -60,9 +68,9 @@ test "a job that's due sooner preempts, and the other keeps what's left of its b
 
 test "a tie goes to the task that was listed first, whichever was released first" {
   var kernel = Kernel(Plan([Task.routine("a", 4, 1), Task.routine("b", 5, 2)]))
-  kernel.release(1)
+  kernel.release(1, _ => {})
   kernel.advance(1, _ => {})
-  kernel.release(0)
+  kernel.release(0, _ => {})
   expect kernel.running()?.job.task == 0
 }
 
@@ -71,7 +79,7 @@ test "a routine job that passes its cost is cut off, and nothing else suffers" {
   bench.release([tally, trend])
   bench.advance(2)
   bench.finish(3)
-  expect bench.lines == ["2 tally#0 cut_off after 2", "5 trend#0 finished after 3"]
+  expect bench.lines == ["2 tally#0 cut off after 2", "5 trend#0 finished after 3"]
 }
 
 test "a job can't be released within a period of the last, but may come later" {
@@ -90,8 +98,79 @@ test "a job can't be released within a period of the last, but may come later" {
 test "the longest job can be released at the last tick, and no job after that" {
   var kernel = Kernel(Plan([Task.routine("a", max_ticks, max_ticks)]))
   kernel.advance(max_ticks, _ => {})
-  kernel.release(0)
+  kernel.release(0, _ => {})
   kernel.finish(max_ticks, _ => {})
   expect kernel.now == 2 * max_ticks
-  expect kernel.release(0) fails :clock_ran_out
+  expect kernel.release(0, _ => {}) fails :clock_ran_out
+}
+
+test "a vital job that takes exactly its usual cost sheds nothing" {
+  var bench = Bench()
+  bench.release([flame, trend])
+  bench.finish(4)
+  expect bench.kernel.overrun is none and bench.running() == trend
+}
+
+test "an overrun sheds routine work until the next idle moment" {
+  var bench = Bench()
+  bench.release([trend])
+  bench.advance(1)
+  bench.release([flame])
+  bench.advance(4)
+  bench.release([tally])
+  expect bench.kernel.running() is some(turn) and turn.job.task == flame and turn.budget == 10
+  bench.finish(5)
+  expect bench.running() is none
+  bench.release([tally])
+  bench.finish(2)
+  expect bench.lines == [
+    "5 flame#0 suspended 1 after 4",
+    "5 tally#0 shed for 5 after 0",
+    "10 flame#0 finished after 9",
+    "10 trend#0 shed for 5 after 1",
+    "10 flame#0 ended 5 after 9",
+    "12 tally#1 finished after 2",
+  ]
+}
+
+test "a suspended job is reported even if its task has released another since" {
+  var bench = Bench()
+  bench.release([trend])
+  bench.advance(2)
+  bench.release([flame])
+  bench.advance(4)
+  bench.advance(9)
+  bench.release([trend])
+  bench.finish(1)
+  expect bench.lines.filter(text => text.contains("trend"))
+    == ["15 trend#1 shed for 6 after 0", "16 trend#0 shed for 6 after 2"]
+}
+
+test "a vital job is cut off at its pessimistic cost, and routine work resumes" {
+  var bench = Bench()
+  bench.release([flame])
+  bench.advance(4)
+  bench.advance(10)
+  expect bench.lines[1..] == ["14 flame#0 cut off after 14", "14 flame#0 ended 4 after 14"]
+  expect bench.kernel.overrun is none
+}
+
+test "a vital job whose two costs are equal is cut off without shedding anything" {
+  var kernel = Kernel(Plan([Task.vital("a", 10, 2, 2), Task.routine("b", 10, 5)]))
+  var seen = List<Event>()
+  for task in 0..2 { kernel.release(task, event => seen.push(event)) }
+  kernel.advance(2, event => seen.push(event))
+  expect seen.map(event => event.what) == [:cut_off] and kernel.running()?.job.task == 1
+}
+
+test "after the switch, vital jobs go by their real deadlines" {
+  // x is 3/20, so the first is due after 6 ticks or 40, and the second after 1 or 10.
+  var kernel = Kernel(Plan([Task.vital("a", 40, 2, 20), Task.vital("b", 10, 1, 5)]))
+  kernel.release(0, _ => {})
+  kernel.advance(2, _ => {})
+  kernel.advance(10, _ => {})
+  kernel.release(1, _ => {})
+  expect kernel.running()?.job.task == 1
+  kernel.finish(5, _ => {})
+  expect kernel.running()?.job.task == 0 and kernel.overrun is not none
 }
