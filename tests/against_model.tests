@@ -1,0 +1,46 @@
+import kiln { Event, Kernel, Plan }
+import random
+import ./model { Model }
+import ./sets
+
+test "acceptance and virtual deadlines agree with the model" (seed: u64) {
+  var rng = random.new(seed)
+  var tasks = sets.tight_set(edit rng)
+  expect Plan(tasks).virtual_deadlines.map(ticks => Int(ticks)) == model.virtual_deadlines(tasks)
+
+  for at, task in copy tasks {
+    tasks[at] = sets.one_tick_more(task)
+    expect (Plan(tasks) succeeds) == (model.virtual_deadlines(tasks) is not none)
+    tasks[at] = task
+  }
+}
+
+test "the kernel agrees with the model, when jobs are released at any time" (seed: u64) {
+  var rng = random.new(seed)
+  tasks = sets.tight_set(edit rng)
+  var kernel = Kernel(Plan(tasks)), events = List<Event>(), costs = List.filled(tasks.size, 0)
+  var plain = Model(tasks, model.virtual_deadlines(tasks) else panic("the set is accepted"))
+  for _ in 0..200 {
+    for at, task in tasks {
+      if rng.below(4) == 0 { continue }
+      if not plain.may_release(at) {
+        expect kernel.release(at, event => events.push(event)) fails :too_soon(_)
+        continue
+      }
+
+      costs[at] = sets.random_cost(edit rng, task)
+      plain.release(at, costs[at])
+      kernel.release(at, event => events.push(event))
+    }
+
+    running = kernel.running()?.job
+    expect plain.tick() == running.map(job => Int(job.task))
+    if running is some(job) and job.ticks_used + 1 == costs[job.task] {
+      kernel.finish(1, event => events.push(event))
+    } else {
+      kernel.advance(1, event => events.push(event))
+    }
+  }
+
+  expect events == plain.events
+}

@@ -1,0 +1,49 @@
+// Makes sets of tasks for the other tests.
+
+import kiln { Task }
+import random { Rng }
+import ./model
+
+pub fn random_task(edit rng: Rng) -> Task {
+  period = 2 + rng.below(40)
+  usual = 1 + rng.below(period / 4 + 1)
+  if rng.below(2) == 0 { return Task.routine("routine", period, usual) }
+  Task.vital("vital", period, usual, usual + rng.below(period / 2))
+}
+
+// Returns an accepted set that has been filled until little more would fit, since a scheduler's
+// mistakes only show when there's no slack.
+pub fn tight_set(edit rng: Rng) -> List<Task> {
+  var tasks = List<Task>()
+  for _ in 0..1 + rng.below(12) {
+    larger = tasks + [random_task(edit rng)]
+    if larger.size <= 8 and model.virtual_deadlines(larger) is not none { tasks = larger }
+  }
+
+  for _ in 0..10 * tasks.size {
+    var heavier = copy tasks
+    at = rng.below(tasks.size)
+    heavier[at] = one_tick_more(tasks[at])
+    if model.virtual_deadlines(heavier) is not none { tasks = heavier }
+  }
+
+  tasks
+}
+
+pub fn one_tick_more(task: Task) -> Task {
+  if not task.is_vital {
+    return Task.routine(task.name, task.period, task.usual_cost + 1)
+  }
+
+  Task.vital(task.name, task.period, task.usual_cost, task.pessimistic_cost + 1)
+}
+
+// Half of the jobs take exactly their usual cost, and a few take more than they declared.
+pub fn random_cost(edit rng: Rng, task: Task) -> Int {
+  match rng.below(8) {
+    0 => task.pessimistic_cost
+    1 => task.pessimistic_cost + 1
+    2 | 3 => 1 + rng.below(task.pessimistic_cost)
+    else => task.usual_cost
+  }
+}
