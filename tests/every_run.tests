@@ -1,0 +1,187 @@
+// Tries everything that can happen to small sets: every time at which each job can be released, and
+// every cost that it can have, for ever. The rules are checked from the events alone.
+
+import kiln { Event, Job, Kernel, Plan, Task }
+import ./model
+import ./sets
+
+// A kernel, and what its events have told an onlooker.
+type World { kernel: Kernel, seen: Onlooker }
+
+type Onlooker {
+  pending: List<Job?>,
+  earliest_release: List<Int>,
+  release_counts: List<Int>,
+  overrun_at: Int? = none,
+  // Routine jobs that were pending at the switch, and haven't been reported as shed.
+  suspended: List<Job> = [],
+}
+
+fn Onlooker.hear(edit self, tasks: [Task], event: Event) {
+  job = event.job
+  task = tasks[job.task]
+  match event.what {
+    :finished | :cut_off => {
+      expect @pending[job.task] == job and event.at <= job.deadline
+      if event.what is :cut_off { expect job.ticks_used == task.pessimistic_cost }
+      @pending[job.task] = none
+    }
+    :overran(overrun) => {
+      expect @overrun_at is none and task.is_vital and @pending[job.task] == job
+      expect job.ticks_used == task.usual_cost
+      @overrun_at = event.at
+      for at, other in tasks {
+        if not other.is_vital and @pending[at].take() is some(routine) { @suspended.push(routine) }
+      }
+
+      expect overrun.suspended == @suspended.size
+    }
+    :shed(cause) => {
+      expect @overrun_at == cause.at and not task.is_vital
+      if @pending[job.task] == job {
+        @pending[job.task] = none
+      } else {
+        _ = @suspended.remove(@suspended.find(job) else panic("it was never released"))
+      }
+    }
+    :resumed(cause) => {
+      expect @overrun_at == cause.at and @suspended.is_empty()
+      expect @pending.all(other => other is none)
+      @overrun_at = none
+    }
+  }
+}
+
+// Returns the worlds that are one call away.
+fn World.successors(self, tasks: [Task]) -> List<World> {
+  now = @kernel.now
+  var worlds = List<World>()
+  for at, task in tasks {
+    if now < @seen.earliest_release[at] { continue }
+    var next = copy self
+    number = @seen.release_counts[at]
+    deadline = now + task.period
+    next.seen.pending[at] = Job { task: at, number, released: now, deadline, ticks_used: 0 }
+    next.seen.earliest_release[at] = deadline
+    next.seen.release_counts[at] += 1
+    next.kernel.release(at, event => next.seen.hear(tasks, event))
+    worlds.push(next)
+  }
+
+  var next = copy self
+  turn = @kernel.running() else {
+    expect @seen.overrun_at is none and @seen.pending.all(job => job is none)
+    next.kernel.advance(1, event => next.seen.hear(tasks, event))
+    return worlds + [next]
+  }
+
+  expect @seen.pending[turn.job.task] == turn.job
+  next.kernel.finish(0, event => next.seen.hear(tasks, event))
+  worlds.push(next)
+
+  for is_done in [false, true] {
+    next = copy self
+    next.seen.pending[turn.job.task] = Job { ..turn.job, ticks_used: turn.job.ticks_used + 1 }
+    if is_done {
+      next.kernel.finish(1, event => next.seen.hear(tasks, event))
+    } else {
+      next.kernel.advance(1, event => next.seen.hear(tasks, event))
+    }
+
+    worlds.push(next)
+  }
+
+  worlds
+}
+
+// Worlds with the same summary differ only by a shift in time, and in what their events will say.
+fn World.summary(self) -> List<Int> {
+  var parts: List<Int> = [Int(@seen.overrun_at is none)]
+  for at, job in @seen.pending {
+    parts.push(max(@seen.earliest_release[at] - @kernel.now, 0))
+    parts.push(job?.ticks_used else -1)
+    parts.push(@seen.suspended.count(other => other.task == at))
+  }
+
+  parts
+}
+
+fn try_every_run(tasks: [Task]) {
+  seen = Onlooker {
+    pending: List<Job?>.filled(tasks.size, none),
+    earliest_release: List.filled(tasks.size, 0),
+    release_counts: List.filled(tasks.size, 0),
+  }
+
+  var waiting: List<World> = [World { kernel: Kernel(Plan(tasks)), seen }]
+  var visited = Set<List<Int>>()
+  while waiting.pop() is some(world) {
+    for next in take world.successors(tasks) {
+      expect next.seen.pending.all(job => (job?.deadline else Int.max_value()) > next.kernel.now)
+      summary = next.summary()
+      if visited.has(summary) { continue }
+      visited.add(summary)
+      waiting.push(next)
+    }
+  }
+}
+
+fn vital_tasks(longest: Int) -> List<Task> {
+  var tasks = List<Task>()
+  for period in 1..=longest {
+    for pessimistic in 1..=period {
+      for usual in 1..=pessimistic { tasks.push(Task.vital("vital", period, usual, pessimistic)) }
+    }
+  }
+
+  tasks
+}
+
+fn routine_tasks(longest: Int) -> List<Task> {
+  var tasks = List<Task>()
+  for period in 1..=longest {
+    for cost in 1..=period { tasks.push(Task.routine("routine", period, cost)) }
+  }
+
+  tasks
+}
+
+// Whether a set is accepted, and wouldn't be if any task's highest cost were a tick more.
+fn is_full(tasks: [Task]) -> Bool {
+  if model.virtual_deadlines(tasks) is none { return false }
+  for at, task in tasks {
+    var heavier = copy tasks
+    heavier[at] = sets.one_tick_more(task)
+    if model.virtual_deadlines(heavier) is not none { return false }
+  }
+
+  true
+}
+
+// Tries each full set that has one task from each of the lists, and returns how many there were.
+fn try_full_sets(choices: [List<Task>], chosen: [Task]) -> Int {
+  if model.virtual_deadlines(chosen) is none { return 0 }
+  if chosen.size < choices.size {
+    return choices[chosen.size].sum(task => try_full_sets(choices, chosen + [task]))
+  }
+
+  if not is_full(chosen) { return 0 }
+  try_every_run(chosen)
+  1
+}
+
+// The routine tasks are listed first, so that ties go against the vital ones.
+test "no run of a routine task and a vital one breaks a rule" {
+  set_time_limit(120s)
+  expect try_full_sets([routine_tasks(12), vital_tasks(12)], []) == 1656
+}
+
+test "no run of a routine task and two vital ones breaks a rule" {
+  set_time_limit(120s)
+  expect try_full_sets([routine_tasks(7), vital_tasks(7), vital_tasks(7)], []) == 1519
+}
+
+test "no run of two routine tasks and a vital one breaks a rule" {
+  set_time_limit(120s)
+  expect try_full_sets([routine_tasks(7), routine_tasks(7), vital_tasks(7)], []) == 932
+}
