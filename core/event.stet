@@ -1,5 +1,7 @@
 // What the kernel reports. These are plain values, so reporting one allocates nothing.
 
+import ./plan { Plan }
+
 // One release of a task. A task's jobs are numbered from 0, and `deadline` is the real one.
 pub data Job { task: Size, number: Int, released: Int, deadline: Int, ticks_used: Int }
 
@@ -20,3 +22,29 @@ pub type Happening =
   | shed(Overrun)
   // The last vital job has ended, so routine jobs run again. The event's job is that last one.
   | resumed(Overrun)
+
+// Returns a line for people to read. The plan has to be the one that the event came from.
+pub fn Event.explain(self, plan: Plan) -> Text {
+  name = @job.name(plan)
+  used = @job.ticks_used.with_noun("tick", "ticks")
+  sentence = match @what {
+    :finished => "{name} finished in {used}, with {@job.deadline - @at} to spare"
+    :cut_off => "{name} was cut off: it wasn't done in {used}, the most that its task declared"
+    :overran(overrun) => {
+      waiting = overrun.suspended.with_noun("job", "jobs")
+      "{name} overran its usual {used}, so routine work is suspended, with {waiting} waiting"
+    }
+    :shed(cause) => {
+      state = if @job.released < cause.at { "after {used} of work" } else { "on release" }
+      "{name} was shed {state}, because {cause.job.name(plan)} overran at tick {cause.at}"
+    }
+    :resumed(cause) => {
+      pause = (@at - cause.at).with_noun("tick", "ticks")
+      "no vital job is left, so routine work resumes after {pause}"
+    }
+  }
+
+  "tick {@at}: {sentence}"
+}
+
+fn Job.name(self, plan: Plan) -> Text { "{plan.tasks[@task].name} #{@number}" }

@@ -1,0 +1,34 @@
+import ./task { Task }
+
+const flame = Job { task: 0, number: 2, released: 40, deadline: 60, ticks_used: 4 }
+const overrun = Overrun { at: 45, job: flame, suspended: 1 }
+
+fn tally(released: Int, ticks_used: Int) -> Job {
+  Job { task: 1, number: 8, released, deadline: released + 5, ticks_used }
+}
+
+fn explained(at: Int, job: Job, what: Happening) -> Text {
+  plan = Plan([Task.vital("flame", 20, 4, 14), Task.routine("tally", 5, 2)])
+  Event { at, job, what }.explain(plan)
+}
+
+test "a shed job's line says how far it got, and which overrun is to blame" {
+  expect explained(50, tally(44, 1), :shed(overrun))
+    == "tick 50: tally #8 was shed after 1 tick of work, because flame #2 overran at tick 45"
+
+  expect explained(45, tally(45, 0), :shed(overrun))
+    == "tick 45: tally #8 was shed on release, because flame #2 overran at tick 45"
+}
+
+test "the other events have lines too" {
+  expect explained(45, flame, :finished)
+    == "tick 45: flame #2 finished in 4 ticks, with 15 to spare"
+  expect explained(42, tally(40, 2), :cut_off)
+    == "tick 42: tally #8 was cut off: it wasn't done in 2 ticks, the most that its task declared"
+
+  expect explained(45, flame, :overran(overrun))
+    == "tick 45: flame #2 overran its usual 4 ticks, so routine work is suspended, with 1 job waiting"
+
+  expect explained(50, flame, :resumed(overrun))
+    == "tick 50: no vital job is left, so routine work resumes after 5 ticks"
+}
