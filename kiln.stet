@@ -7,6 +7,8 @@ import ./core/event
 import ./core/fraction
 import ./core/kernel
 import ./core/plan
+import ./core/report
+import ./core/simulation
 import ./core/task
 
 // Declaring tasks.
@@ -29,3 +31,22 @@ pub type Job = event.Job
 pub type Event = event.Event
 pub type Happening = event.Happening
 pub type Overrun = event.Overrun
+
+// Keeping what happened.
+pub type Report = report.Report
+pub type Tally = report.Tally
+
+// Releases each task at tick 0 and then once a period, before the tick `until`, and runs until all
+// of those jobs have ended. `cost_of` is asked once for each job, at its release, how many ticks it
+// really needs.
+pub fn simulate(plan: Plan, until: Ticks, cost_of: fn(Job) -> Ticks) -> Report {
+  var report = Report(plan)
+  simulate_into(plan, until, cost_of, event => report.record(event))
+  report
+}
+
+// Does the same, but passes each event to `log` and keeps none, so a longer run needs no more
+// memory.
+pub fn simulate_into(plan: Plan, until: Ticks, cost_of: fn(Job) -> Ticks, log: fn(Event)) {
+  simulation.run(plan, until, cost_of, log)
+}

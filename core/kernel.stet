@@ -74,8 +74,8 @@ pub fn Kernel.running(self) -> Turn? {
   Turn { job: slot.job, budget: limit - slot.job.ticks_used }
 }
 
-// Releases a task's next job now. If that fails, nothing changes.
-pub fn Kernel.release(edit self, task: Size, log: fn(Event)) fails ReleaseError {
+// Releases a task's next job now, and returns it. If that fails, nothing changes.
+pub fn Kernel.release(edit self, task: Size, log: fn(Event)) -> ignorable Job fails ReleaseError {
   require task < @slots.size
 
   edit slot = @slots[task]
@@ -90,7 +90,7 @@ pub fn Kernel.release(edit self, task: Size, log: fn(Event)) fails ReleaseError 
   // The slot's own job is left alone, as it may be a suspended one that's still to be reported.
   if not slot.is_vital and @overrun is some(cause) {
     log(Event { at: @now, job, what: :shed(cause) })
-    return
+    return job
   }
 
   is_pending = if slot.is_vital { @vital_queue.has(task) } else { @usual_queue.has(task) }
@@ -99,6 +99,7 @@ pub fn Kernel.release(edit self, task: Size, log: fn(Event)) fails ReleaseError 
   slot.job = job
   if slot.is_vital { @vital_queue.put(task, deadline) } else { @routine_count += 1 }
   if @overrun is none { @usual_queue.put(task, @now + slot.virtual_deadline) }
+  job
 }
 
 // Says that some ticks have passed, and that the running job, if there is one, isn't done.

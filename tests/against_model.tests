@@ -44,3 +44,37 @@ test "the kernel agrees with the model, when jobs are released at any time" (see
 
   expect events == plain.events
 }
+
+test "a simulation agrees with the model, and accounts for every job" (seed: u64, until: u8) {
+  var rng = random.new(seed)
+  tasks = sets.tight_set(edit rng)
+
+  var costs = copy rng, events = List<Event>()
+  kiln.simulate_into(
+    Plan(tasks),
+    until,
+    job => sets.random_cost(edit costs, tasks[job.task]),
+    event => events.push(event),
+  )
+
+  costs = copy rng
+  var plain = Model(tasks, model.virtual_deadlines(tasks) else panic("the set is accepted"))
+  for now in 0..Int(until) {
+    for at, task in tasks {
+      if now % task.period == 0 { plain.release(at, sets.random_cost(edit costs, task)) }
+    }
+
+    _ = plain.tick()
+  }
+
+  while not plain.is_idle() { _ = plain.tick() }
+  expect events == plain.events
+
+  report = kiln.simulate(Plan(tasks), until, job => sets.random_cost(edit rng, tasks[job.task]))
+  expect report.log == events.filter(event => event.what is not :finished)
+  for at, tally in report.tallies {
+    expect tally.finished + tally.cut_off + tally.shed == Int(until).ceil_div(tasks[at].period)
+    expect tally.slowest_response <= tasks[at].period
+    if tasks[at].is_vital { expect tally.shed == 0 }
+  }
+}

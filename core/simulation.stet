@@ -1,0 +1,40 @@
+// Drives a kernel with periodic releases. It jumps from one release or end of a job to the next, so
+// its time depends on the number of jobs, and not on the number of ticks.
+
+import ./event { Event, Job }
+import ./kernel { Kernel }
+import ./plan { Plan }
+import ./queue { Queue }
+import ./task { Ticks }
+
+pub fn run(plan: Plan, until: Ticks, cost_of: fn(Job) -> Ticks, log: fn(Event)) {
+  if until == 0 { return }
+
+  count = plan.tasks.size
+  var kernel = Kernel(plan), releases = Queue(count), costs = List.filled(count, 0)
+  for task in 0..count { releases.put(task, 0) }
+
+  while releases.first() is some(next) {
+    run_jobs(edit kernel, costs, next.time, log)
+    if kernel.now < next.time { kernel.advance(next.time - kernel.now, log) }
+
+    job = kernel.release(next.task, log) catch _ { panic("a periodic release is never refused") }
+    costs[job.task] = cost_of(job)
+    if job.deadline < until {
+      releases.put(job.task, job.deadline)
+    } else {
+      releases.remove(job.task)
+    }
+  }
+
+  run_jobs(edit kernel, costs, Int.max_value(), log)
+}
+
+// Runs jobs until the tick `stop`, or until there are none.
+fn run_jobs(edit kernel: Kernel, costs: [Int], stop: Int, log: fn(Event)) {
+  while kernel.now < stop and kernel.running() is some(turn) {
+    needed = costs[turn.job.task] - turn.job.ticks_used
+    allowed = min(turn.budget, stop - kernel.now)
+    if needed <= allowed { kernel.finish(needed, log) } else { kernel.advance(allowed, log) }
+  }
+}
