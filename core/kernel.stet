@@ -5,6 +5,7 @@
 // sort or remove: the kernel just reads the other queue. The usual queue is then left as it was,
 // as the record of what was suspended, and is emptied at the next idle moment.
 
+import cost
 import ./event { Event, Job, Overrun }
 import ./plan { Plan }
 import ./queue { Queue }
@@ -22,6 +23,7 @@ pub type Kernel {
   // How many routine jobs are in the usual queue, so that the switch needn't count them.
   routine_count: Int = 0,
 }
+  claim every at, slot in @slots { slot.job.task == at }
 
 // A task and its latest job. No job outlasts its period, so a task never has two that are pending.
 type Slot {
@@ -33,7 +35,7 @@ type Slot {
   job: Job,
   release_count: Int = 0,
   earliest_release: Int = 0,
-}
+} where usual_cost <= pessimistic_cost and (is_vital or usual_cost == pessimistic_cost)
 
 // The job that should be running, and the most ticks that it may run before the kernel is told.
 pub data Turn { job: Job, budget: Int }
@@ -67,6 +69,9 @@ pub fn Kernel.new(plan: Plan) -> Kernel {
 
 // Returns the job that should be running now, or none if the processor is idle.
 pub fn Kernel.running(self) -> Turn? {
+  claim cost.steps() <= 0
+  claim never allocates
+
   is_shedding = @overrun is not none
   first = try if is_shedding { @vital_queue.first() } else { @usual_queue.first() }
   slot = @slots[first.task]
@@ -77,6 +82,15 @@ pub fn Kernel.running(self) -> Turn? {
 // Releases a task's next job now, and returns it. If that fails, nothing changes.
 pub fn Kernel.release(edit self, task: Size, log: fn(Event)) -> ignorable Job fails ReleaseError {
   require task < @slots.size
+  claim if fails { self == old self }
+  claim @overrun == old @overrun
+
+  // A job is shed on release exactly when it's routine and an overrun is in force.
+  claim if succeeds {
+    (report called) == (@overrun is not none and not @slots[task].is_vital)
+  }
+
+  claim before report(event, _) { event.what is :shed(cause) and old @overrun == cause }
 
   edit slot = @slots[task]
   if @now < slot.earliest_release { fail :too_soon(slot.earliest_release) }
@@ -89,7 +103,7 @@ pub fn Kernel.release(edit self, task: Size, log: fn(Event)) -> ignorable Job fa
 
   // The slot's own job is left alone, as it may be a suspended one that's still to be reported.
   if not slot.is_vital and @overrun is some(cause) {
-    log(Event { at: @now, job, what: :shed(cause) })
+    report(Event { at: @now, job, what: :shed(cause) }, log)
     return job
   }
 
@@ -106,24 +120,32 @@ pub fn Kernel.release(edit self, task: Size, log: fn(Event)) -> ignorable Job fa
 pub fn Kernel.advance(edit self, ticks: Ticks, log: fn(Event)) {
   require if @running() is some(turn) { ticks <= turn.budget }
 
-  @now += ticks
-  turn = @running() else return
-  task = turn.job.task
-  @slots[task].job.ticks_used += ticks
-  if ticks < turn.budget { return }
+  // Shedding starts exactly when a vital job overruns, and stops when the last vital job ends.
+  claim if old @overrun is none { (@overrun is not none) == (old self).would_overrun(ticks) }
+  claim if old @overrun is not none and (old self).running() is not none {
+    @overrun == if @vital_queue.is_empty() { none } else { old @overrun }
+  }
 
-  job = @slots[task].job
-  if job.ticks_used == @slots[task].pessimistic_cost {
-    @retire(task, is_done: false, log)
-  } else {
-    overrun = @switch(job)
-    log(Event { at: @now, job, what: :overran(overrun) })
+  claim before report(event, _) {
+    if event.what is :shed(cause) { old @overrun == cause }
+  }
+
+  match @charge(ticks) {
+    :within_budget => {}
+    :overran(overrun) => report(Event { at: @now, job: overrun.job, what: :overran(overrun) }, log)
+    :used_up(task) => @retire(task, is_done: false, log)
   }
 }
 
 // Says that some ticks have passed, and that the running job was done at the end of them.
 pub fn Kernel.finish(edit self, ticks: Ticks, log: fn(Event)) {
   require @running() is some(turn) and ticks <= turn.budget
+
+  // Finishing a job never starts shedding, and stops it if that was the last vital job.
+  claim @overrun == if @vital_queue.is_empty() { none } else { old @overrun }
+  claim before report(event, _) {
+    if event.what is :shed(cause) { old @overrun == cause }
+  }
 
   turn = @running() else never
   task = turn.job.task
@@ -132,25 +154,41 @@ pub fn Kernel.finish(edit self, ticks: Ticks, log: fn(Event)) {
   @retire(task, is_done: true, log)
 }
 
-// Suspends all routine work, and puts the vital jobs on their real deadlines.
-fn Kernel.switch(edit self, job: Job) -> Overrun {
-  overrun = Overrun { at: @now, job, suspended: @routine_count }
+type Charge = within_budget | overran(Overrun) | used_up(Size)
+
+// Counts some ticks against the running job, and makes the switch if it has overrun.
+fn Kernel.charge(edit self, ticks: Ticks) -> Charge {
+  // No loop runs, and the heap isn't touched.
+  claim cost.steps() <= 0
+  claim never allocates
+  claim never frees
+
+  @now += ticks
+  turn = @running() else return :within_budget
+  edit slot = @slots[turn.job.task]
+  slot.job.ticks_used += ticks
+  if ticks < turn.budget { return :within_budget }
+  if slot.job.ticks_used == slot.pessimistic_cost { return :used_up(turn.job.task) }
+
+  // This is the whole switch. From here on, `running` reads the vital queue.
+  overrun = Overrun { at: @now, job: slot.job, suspended: @routine_count }
   @overrun = overrun
-  overrun
+  :overran(overrun)
 }
 
+// Ends the running job, and resumes routine work if it was the last vital one.
 fn Kernel.retire(edit self, task: Size, is_done: Bool, log: fn(Event)) {
   job = @slots[task].job
   if @now > job.deadline { panic("a job in an accepted set missed its deadline") }
   if @slots[task].is_vital { @vital_queue.remove(task) } else { @routine_count -= 1 }
-  log(Event { at: @now, job, what: if is_done { :finished } else { :cut_off } })
+  report(Event { at: @now, job, what: if is_done { :finished } else { :cut_off } }, log)
 
   match @overrun {
     none => @usual_queue.remove(task)
     some(cause) => if @vital_queue.is_empty() {
       @shed_suspended(cause, log)
       @overrun = none
-      log(Event { at: @now, job, what: :resumed(cause) })
+      report(Event { at: @now, job, what: :resumed(cause) }, log)
     }
   }
 }
@@ -160,8 +198,23 @@ fn Kernel.shed_suspended(edit self, cause: Overrun, log: fn(Event)) {
   while @usual_queue.first() is some(first) {
     @usual_queue.remove(first.task)
     slot = @slots[first.task]
-    if not slot.is_vital { log(Event { at: @now, job: slot.job, what: :shed(cause) }) }
+    if not slot.is_vital {
+      report(Event { at: @now, job: slot.job, what: :shed(cause) }, log)
+    }
   }
 
   @routine_count = 0
+}
+
+// Every event goes through here, since a claim can't name the calls of a closure.
+fn report(event: Event, log: fn(Event)) { log(event) }
+
+// Whether these ticks would bring a vital job to its usual cost, with some of its pessimistic cost
+// still left.
+spec fn Kernel.would_overrun(self, ticks: Int) -> Bool {
+  @running() is some(turn)
+    and @slots.get(turn.job.task) is some(slot)
+    and slot.is_vital
+    and turn.job.ticks_used + ticks == slot.usual_cost
+    and slot.usual_cost < slot.pessimistic_cost
 }
