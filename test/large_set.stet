@@ -1,0 +1,54 @@
+// Runs 5,000 tasks with unrelated periods for about two million jobs. The set is filled to the last
+// tick that's accepted, and for long stretches every vital job takes its pessimistic cost.
+
+import kiln { Plan, Task }
+import random
+
+const count = 5000
+const until = 3_000_000_000
+
+fn task_set(last_cost: Int) -> List<Task> {
+  var rng = random.new(7)
+  var tasks = List.filled_by(count - 1, at => {
+    period = 5_000_000 + rng.below(5_000_000)
+    share = period / count
+    if at % 2 == 0 {
+      Task.vital("vital", period, usual: share / 2, pessimistic: share * 7 / 5)
+    } else {
+      Task.routine("routine", period, cost: share)
+    }
+  })
+
+  tasks.push(Task.vital("last", 7_000_001, usual: 1, pessimistic: last_cost))
+  tasks
+}
+
+fn fullest_plan() -> Plan {
+  var accepted = 1, rejected = 7_000_001
+  while rejected - accepted > 1 {
+    middle = (accepted + rejected) / 2
+    _ = Plan(task_set(middle)) catch kiln.Overload(_) {
+      rejected = middle
+      continue
+    }
+
+    accepted = middle
+  }
+
+  Plan(task_set(accepted))
+}
+
+fn main() {
+  plan = fullest_plan()
+  report = kiln.simulate(plan, until, job => {
+    task = plan.tasks[job.task]
+    if job.released / 100_000_000 % 3 == 1 { task.pessimistic_cost } else { task.usual_cost }
+  })
+
+  for at, task in plan.tasks {
+    tally = report.tallies[at]
+    if tally.finished + tally.shed != until.ceil_div(task.period) { panic("a job was lost") }
+    if tally.slowest_response > task.period { panic("a job was late") }
+    if task.is_vital == (tally.shed > 0) { panic("the wrong task was shed, or wasn't") }
+  }
+}
