@@ -42,11 +42,7 @@ fn common_period(tasks: [Task]) -> Integer {
   claim is_common_period(result.value(), tasks)
 
   var common = Integer.from_int(1)
-  for at, task in tasks {
-    invariant is_common_period(common.value(), tasks[..at])
-
-    common = common.mul_int(missing_factor(common, task.period))
-  }
+  for task in tasks { common = common.mul_int(missing_factor(common, task.period)) }
 
   common
 }

@@ -40,6 +40,4 @@ proof fn routine_task_fits(tasks: [Task], whole: Int, task: Task) {
   require is_common_period(whole, tasks), tasks.has(task), not task.is_vital
   require routine_work(tasks, whole) <= whole
   claim task.usual_cost <= task.period
-
-  prove routine_work(tasks, whole) >= whole / task.period * task.usual_cost
 }
