@@ -1,8 +1,10 @@
-fn fraction(numerator: Int, denominator: Int) -> Fraction {
+type Positive = Int where it > 0
+
+fn fraction(numerator: Size, denominator: Positive) -> Fraction {
   Fraction(Integer.from_int(numerator), Integer.from_int(denominator))
 }
 
-fn shown(numerator: Int, denominator: Int) -> Text { "{fraction(numerator, denominator)}" }
+fn shown(numerator: Size, denominator: Positive) -> Text { "{fraction(numerator, denominator)}" }
 
 test shown {
   6, 20 => "3/10"
@@ -10,7 +12,9 @@ test shown {
   5, 5  => "1/1"
 }
 
-fn percent(numerator: Int, denominator: Int) -> Text { fraction(numerator, denominator).percent() }
+fn percent(numerator: Size, denominator: Positive) -> Text {
+  fraction(numerator, denominator).percent()
+}
 
 test percent {
   0, 1                         => "0.00%"
