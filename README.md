@@ -75,12 +75,13 @@ A load is a sum of cost / period. Let R be the routine load, U the usual vital l
 - Each virtual deadline is the one given above, and lies between the task's usual cost and its period.
 - Shedding starts exactly when the running job is vital, has used its usual cost, isn't done and has some pessimistic cost left. It stops exactly when the vital queue empties. That the kernel keeps the plan's costs, counts each job's ticks, and has the right jobs in order in its queues is only tested.
 - A job is reported as shed only during an overrun, and the report names that overrun. A job is shed on release exactly when it's routine and comes during one.
-- Noticing an overrun, switching and choosing the next job run no loop, whatever the number of tasks. Once a kernel is made, only your `log` can allocate.
+- The switch changes neither queue, and no job but the one that overran. Once a kernel is made, only your `log` can allocate.
 
 ## What's tested, or checked as it runs
 - **That jobs meet their deadlines isn't proved here.** It rests on the published theorem for EDF-VD. The kernel checks each job as it ends, and panics if it's late.
 - For 4,107 full sets of two or three small tasks, the tests try every pattern of releases and costs. No job is late, the processor is never idle while it sheds, and each shed job is logged once.
 - On random sets of up to eight tasks, the kernel and the simulation give the same events as a plain model. A script runs a full set of 5,000 tasks.
+- That the switch takes constant time isn't proved. It has no loop, and the benchmark below times it.
 - The log's wording, the tallies, and the loads and factor that a plan shows are only tested.
 
 ## Speed

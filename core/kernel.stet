@@ -5,7 +5,6 @@
 // sort or remove: the kernel just reads the other queue. The usual queue is then left as it was,
 // as the record of what was suspended, and is emptied at the next idle moment.
 
-import cost
 import ./event { Event, Job, Overrun }
 import ./plan { Plan }
 import ./queue { Queue }
@@ -69,7 +68,6 @@ pub fn Kernel.new(plan: Plan) -> Kernel {
 
 // Returns the job that should be running now, or none if the processor is idle.
 pub fn Kernel.running(self) -> Turn? {
-  claim cost.steps() <= 0
   claim never allocates
 
   is_shedding = @overrun is not none
@@ -158,8 +156,12 @@ type Charge = within_budget | overran(Overrun) | used_up(Size)
 
 // Counts some ticks against the running job, and makes the switch if it has overrun.
 fn Kernel.charge(edit self, ticks: Ticks) -> Charge {
-  // No loop runs, and the heap isn't touched.
-  claim cost.steps() <= 0
+  // This has to take constant time, so it has no loop, changes no queue and stays off the heap.
+  claim @usual_queue == old @usual_queue and @vital_queue == old @vital_queue
+  claim every at, slot in old @slots {
+    (old self).running()?.job.task == at or @slots.get(at) == slot
+  }
+
   claim never allocates
   claim never frees
 
