@@ -174,3 +174,8 @@ test "after the switch, vital jobs go by their real deadlines" {
   kernel.finish(5, _ => {})
   expect kernel.running()?.job.task == 0 and kernel.overrun is not none
 }
+
+test "a refused release says when the task can be released" {
+  expect "{ReleaseError.too_soon(5)}" == "the task's period isn't over until tick 5"
+  expect "{ReleaseError.clock_ran_out}" == "no job can be released after tick {max_ticks}"
+}

@@ -17,3 +17,10 @@ test "swapped costs are refused, and the message names the task" {
   problem = InvalidTask { name: "flame", flaw: :pessimistic_below_usual }
   expect "{problem}" == "flame: the pessimistic cost is below the usual one"
 }
+
+test "the message for a number that's out of range gives the range" {
+  period = InvalidTask { name: "a", flaw: :period_out_of_range }
+  cost = InvalidTask { name: "a", flaw: :cost_out_of_range }
+  expect "{period}" == "a: a period has to be from 1 to {max_ticks} ticks"
+  expect "{cost}" == "a: a cost has to be from 1 to {max_ticks} ticks"
+}
