@@ -81,7 +81,7 @@ A load is a sum of cost / period. Let R be the routine load, U the usual vital l
 - **That jobs meet their deadlines isn't proved here.** It rests on the published theorem for EDF-VD. The kernel checks each job as it ends, and panics if it's late.
 - For 4,107 full sets of two or three small tasks, the tests try every pattern of releases and costs. No job is late, the processor is never idle while it sheds, and each shed job is logged once.
 - On random sets of up to eight tasks, the kernel and the simulation give the same events as a plain model. A script runs a full set of 5,000 tasks.
-- That the switch takes constant time isn't proved. It has no loop, and the benchmark below times it.
+- That the switch takes constant time isn't proved. A script times it with 4 tasks and with 200,000, and fails if it loops over them.
 - The log's wording, the tallies, and the loads and factor that a plan shows are only tested.
 
 ## Speed
