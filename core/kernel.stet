@@ -128,10 +128,15 @@ pub fn Kernel.advance(edit self, ticks: Ticks, log: fn(Event)) {
     if event.what is :shed(cause) { old @overrun == cause }
   }
 
-  match @charge(ticks) {
-    :within_budget => {}
-    :overran(overrun) => report(Event { at: @now, job: overrun.job, what: :overran(overrun) }, log)
-    :used_up(task) => @retire(task, is_done: false, log)
+  turn = @running() else {
+    @now += ticks
+    return
+  }
+
+  if turn.job.ticks_used + ticks == @slots[turn.job.task].pessimistic_cost {
+    @retire(turn, ticks, is_done: false, log)
+  } else if @charge(turn, ticks) is some(overrun) {
+    report(Event { at: @now, job: overrun.job, what: :overran(overrun) }, log)
   }
 }
 
@@ -146,40 +151,40 @@ pub fn Kernel.finish(edit self, ticks: Ticks, log: fn(Event)) {
   }
 
   turn = @running() else never
-  task = turn.job.task
-  @now += ticks
-  @slots[task].job.ticks_used += ticks
-  @retire(task, is_done: true, log)
+  @retire(turn, ticks, is_done: true, log)
 }
 
-type Charge = within_budget | overran(Overrun) | used_up(Size)
+// Counts some ticks against a job that carries on, and makes the switch if it has overrun.
+fn Kernel.charge(edit self, turn: Turn, ticks: Ticks) -> Overrun? {
+  proved require @running() == turn and ticks <= turn.budget
+  proved require turn.job.ticks_used + ticks < @slots[turn.job.task].pessimistic_cost
 
-// Counts some ticks against the running job, and makes the switch if it has overrun.
-fn Kernel.charge(edit self, ticks: Ticks) -> Charge {
   // This has to take constant time, so it has no loop, changes no queue and stays off the heap.
+  // test/switch_time.stet times it.
   claim @usual_queue == old @usual_queue and @vital_queue == old @vital_queue
-  claim every at, slot in old @slots {
-    (old self).running()?.job.task == at or @slots.get(at) == slot
-  }
-
+  claim every at, slot in old @slots { turn.job.task == at or @slots.get(at) == slot }
   claim never allocates
   claim never frees
 
   @now += ticks
-  turn = @running() else return :within_budget
-  edit slot = @slots[turn.job.task]
-  slot.job.ticks_used += ticks
-  if ticks < turn.budget { return :within_budget }
-  if slot.job.ticks_used == slot.pessimistic_cost { return :used_up(turn.job.task) }
+  edit job = @slots[turn.job.task].job
+  job.ticks_used += ticks
+  if ticks < turn.budget { return none }
 
   // This is the whole switch. From here on, `running` reads the vital queue.
-  overrun = Overrun { at: @now, job: slot.job, suspended: @routine_count }
+  overrun = Overrun { at: @now, job, suspended: @routine_count }
   @overrun = overrun
-  :overran(overrun)
+  overrun
 }
 
-// Ends the running job, and resumes routine work if it was the last vital one.
-fn Kernel.retire(edit self, task: Size, is_done: Bool, log: fn(Event)) {
+// Ends the running job after some last ticks, and resumes routine work if it was the last vital
+// one.
+fn Kernel.retire(edit self, turn: Turn, ticks: Ticks, is_done: Bool, log: fn(Event)) {
+  proved require @running() == turn and ticks <= turn.budget
+
+  task = turn.job.task
+  @now += ticks
+  @slots[task].job.ticks_used += ticks
   job = @slots[task].job
   if @now > job.deadline { panic("a job in an accepted set missed its deadline") }
   if @slots[task].is_vital { @vital_queue.remove(task) } else { @routine_count -= 1 }
@@ -188,7 +193,8 @@ fn Kernel.retire(edit self, task: Size, is_done: Bool, log: fn(Event)) {
   match @overrun {
     none => @usual_queue.remove(task)
     some(cause) => if @vital_queue.is_empty() {
-      @shed_suspended(cause, log)
+      shed_suspended(edit @usual_queue, @slots, @now, cause, log)
+      @routine_count = 0
       @overrun = none
       report(Event { at: @now, job, what: :resumed(cause) }, log)
     }
@@ -196,16 +202,14 @@ fn Kernel.retire(edit self, task: Size, is_done: Bool, log: fn(Event)) {
 }
 
 // Empties the usual queue. Its vital jobs have all ended since the switch.
-fn Kernel.shed_suspended(edit self, cause: Overrun, log: fn(Event)) {
-  while @usual_queue.first() is some(first) {
-    @usual_queue.remove(first.task)
-    slot = @slots[first.task]
+fn shed_suspended(edit queue: Queue, slots: [Slot], now: Int, cause: Overrun, log: fn(Event)) {
+  while queue.first() is some(first) {
+    queue.remove(first.task)
+    slot = slots[first.task]
     if not slot.is_vital {
-      report(Event { at: @now, job: slot.job, what: :shed(cause) }, log)
+      report(Event { at: now, job: slot.job, what: :shed(cause) }, log)
     }
   }
-
-  @routine_count = 0
 }
 
 // Every event goes through here, since a claim can't name the calls of a closure.
