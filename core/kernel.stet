@@ -5,10 +5,12 @@
 // sort or remove: the kernel just reads the other queue. The usual queue is then left as it was,
 // as the record of what was suspended, and is emptied at the next idle moment.
 
+part kernel_terms
+
 import ./event { Event, Job, Overrun }
 import ./plan { Plan }
 import ./queue { Queue }
-import ./task { Span, Ticks, max_ticks }
+import ./task { Span, Task, Ticks, max_ticks }
 
 pub type Kernel {
   pub readonly now: Int = 0,
@@ -22,7 +24,25 @@ pub type Kernel {
   // How many routine jobs are in the usual queue, so that the switch needn't count them.
   routine_count: Int = 0,
 }
+  claim @usual_queue.places() == max(@slots.size, 1)
+  claim @vital_queue.places() == max(@slots.size, 1)
+  claim if @slots.is_empty() {
+    @usual_queue.time_of(0) is none and @vital_queue.time_of(0) is none
+  }
   claim every at, slot in @slots { slot.job.task == at }
+  claim every at in 0..@slots.size { @is_queued_rightly(at) }
+  claim every at in 0..@slots.size {
+    if @is_ready(at) { @is_under_way(at) }
+  }
+  // Routine work is never shed while the processor is idle.
+  claim if @overrun is not none {
+    any at in 0..@slots.size { @is_ready(at) }
+  }
+  // No call changes what a task declared.
+  claim every method {
+    @slots.size == (old @slots).size
+      and every at, slot in @slots { slot.declares_same((old @slots)[at]) }
+  }
 
 // A task and its latest job. No job outlasts its period, so a task never has two that are pending.
 type Slot {
@@ -35,6 +55,7 @@ type Slot {
   release_count: Int = 0,
   earliest_release: Int = 0,
 } where usual_cost <= pessimistic_cost and (is_vital or usual_cost == pessimistic_cost)
+  claim @virtual_deadline <= @period and (@is_vital or @virtual_deadline == @period)
 
 // The job that should be running, and the most ticks that it may run before the kernel is told.
 pub data Turn { job: Job, budget: Int }
@@ -53,6 +74,14 @@ pub ReleaseError is Shown {
 
 // Starts idle, at tick 0. This is the only call that allocates.
 pub fn Kernel.new(plan: Plan) -> Kernel {
+  claim result.now == 0 and result.overrun is none and result.slots.size == plan.tasks.size
+  claim every at, slot in result.slots {
+    slot.is_for(plan.tasks[at])
+      and slot.virtual_deadline == plan.virtual_deadlines[at]
+      and slot.earliest_release == 0
+      and not result.is_pending(at)
+  }
+
   count = plan.tasks.size
   slots = List.filled_by(count, at => Slot {
     is_vital: plan.tasks[at].is_vital,
@@ -68,6 +97,23 @@ pub fn Kernel.new(plan: Plan) -> Kernel {
 
 // Returns the job that should be running now, or none if the processor is idle.
 pub fn Kernel.running(self) -> Turn? {
+  claim (result is none) == every task in 0..@slots.size { not @is_ready(task) }
+  claim if result is some(turn) {
+    task = turn.job.task
+    @is_ready(task) and turn.job == @slots[task].job and turn.budget == @budget(task)
+  }
+
+  // It's the ready job that's due first, and a tie goes to the task that was listed first.
+  claim if result is some(turn) {
+    due = @due(turn.job.task)
+    every other in 0..@slots.size {
+      if @is_ready(other) {
+        due < @due(other) or (due == @due(other) and turn.job.task <= other)
+      }
+    }
+  }
+
+  claim if result is some(turn) { turn.budget > 0 }
   claim never allocates
 
   is_shedding = @overrun is not none
@@ -203,6 +249,9 @@ fn Kernel.retire(edit self, turn: Turn, ticks: Ticks, is_done: Bool, log: fn(Eve
 
 // Empties the usual queue. Its vital jobs have all ended since the switch.
 fn shed_suspended(edit queue: Queue, slots: [Slot], now: Int, cause: Overrun, log: fn(Event)) {
+  claim queue.places() == (old queue).places()
+  claim every task in 0..queue.places() { queue.time_of(task) is none }
+
   while queue.first() is some(first) {
     queue.remove(first.task)
     slot = slots[first.task]
@@ -214,13 +263,3 @@ fn shed_suspended(edit queue: Queue, slots: [Slot], now: Int, cause: Overrun, lo
 
 // Every event goes through here, since a claim can't name the calls of a closure.
 fn report(event: Event, log: fn(Event)) { log(event) }
-
-// Whether these ticks would bring a vital job to its usual cost, with some of its pessimistic cost
-// still left.
-spec fn Kernel.would_overrun(self, ticks: Int) -> Bool {
-  @running() is some(turn)
-    and @slots.get(turn.job.task) is some(slot)
-    and slot.is_vital
-    and turn.job.ticks_used + ticks == slot.usual_cost
-    and slot.usual_cost < slot.pessimistic_cost
-}

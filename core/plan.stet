@@ -24,6 +24,10 @@ pub type Plan {
   // x R + P
   pub readonly overrun_load: Fraction,
 } where virtual_deadlines.size == tasks.size
+  claim every at, task in @tasks {
+    @virtual_deadlines[at] <= task.period
+      and (task.is_vital or @virtual_deadlines[at] == task.period)
+  }
 
 // Which of the two loads is more than 1, and what it is.
 pub type Overload = usually(Fraction) | after_overrun(Fraction)
