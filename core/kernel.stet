@@ -5,7 +5,7 @@
 // sort or remove: the kernel just reads the other queue. The usual queue is then left as it was,
 // as the record of what was suspended, and is emptied at the next idle moment.
 
-part kernel_terms
+part kernel_terms, kernel_proofs
 
 import ./event { Event, Job, Overrun }
 import ./plan { Plan }
@@ -34,6 +34,7 @@ pub type Kernel {
   claim every at in 0..@slots.size {
     if @is_ready(at) { @is_under_way(at) }
   }
+  claim @routine_count == routine_jobs(@slots, @usual_queue)
   // Routine work is never shed while the processor is idle.
   claim if @overrun is not none {
     any at in 0..@slots.size { @is_ready(at) }
@@ -92,7 +93,9 @@ pub fn Kernel.new(plan: Plan) -> Kernel {
     job: Job { task: at, number: 0, released: 0, deadline: 0, ticks_used: 0 },
   })
 
-  Kernel { slots, usual_queue: Queue(count), vital_queue: Queue(count) }
+  usual_queue = Queue(count)
+  proof empty_queue_has_no_jobs(slots, usual_queue)
+  Kernel { slots, usual_queue, vital_queue: Queue(count) }
 }
 
 // Returns the job that should be running now, or none if the processor is idle.
@@ -135,6 +138,30 @@ pub fn Kernel.release(edit self, task: Size, log: fn(Event)) -> ignorable Job fa
   }
 
   claim before report(event, _) { event.what is :shed(cause) and old @overrun == cause }
+  claim report.calls.size <= 1
+  claim if succeeds {
+    every report(event, _) returned _ { event.at == @now and event.job == result }
+  }
+
+  // A task's jobs are at least a period apart, and each is due a period after its release.
+  claim fails == (old @now < (old @slots)[task].earliest_release or old @now > max_ticks)
+  claim if succeeds {
+    result.task == task
+      and result.released == @now
+      and result.deadline == @now + @slots[task].period
+      and result.ticks_used == 0
+      and @slots[task].earliest_release == result.deadline
+  }
+
+  // The job is pending unless it was shed, and it displaces no other.
+  claim @now == old @now
+  claim every at in 0..@slots.size {
+    if succeeds and at == task and (@slots[task].is_vital or @overrun is none) {
+      @pending(at) == result and (old self).pending(at) is none
+    } else {
+      @pending(at) == (old self).pending(at)
+    }
+  }
 
   edit slot = @slots[task]
   if @now < slot.earliest_release { fail :too_soon(slot.earliest_release) }
@@ -148,6 +175,7 @@ pub fn Kernel.release(edit self, task: Size, log: fn(Event)) -> ignorable Job fa
   // The slot's own job is left alone, as it may be a suspended one that's still to be reported.
   if not slot.is_vital and @overrun is some(cause) {
     report(Event { at: @now, job, what: :shed(cause) }, log)
+    proof count_changes_at(old @slots, old @usual_queue, @slots, @usual_queue, task)
     return job
   }
 
@@ -157,6 +185,7 @@ pub fn Kernel.release(edit self, task: Size, log: fn(Event)) -> ignorable Job fa
   slot.job = job
   if slot.is_vital { @vital_queue.put(task, deadline) } else { @routine_count += 1 }
   if @overrun is none { @usual_queue.put(task, @now + slot.virtual_deadline) }
+  proof count_changes_at(old @slots, old @usual_queue, @slots, @usual_queue, task)
   job
 }
 
@@ -173,6 +202,14 @@ pub fn Kernel.advance(edit self, ticks: Ticks, log: fn(Event)) {
   claim before report(event, _) {
     if event.what is :shed(cause) { old @overrun == cause }
   }
+
+  claim @follows(old self, ticks, is_done: false)
+  claim before report(event, _) { (old self).is_true_report(event, ticks, is_done: false) }
+  claim before report(event, _) {
+    every report(earlier, _) returned _ { earlier != event }
+  }
+
+  claim @has_reported_changes(old self)
 
   turn = @running() else {
     @now += ticks
@@ -196,6 +233,14 @@ pub fn Kernel.finish(edit self, ticks: Ticks, log: fn(Event)) {
     if event.what is :shed(cause) { old @overrun == cause }
   }
 
+  claim @follows(old self, ticks, is_done: true)
+  claim before report(event, _) { (old self).is_true_report(event, ticks, is_done: true) }
+  claim before report(event, _) {
+    every report(earlier, _) returned _ { earlier != event }
+  }
+
+  claim @has_reported_changes(old self)
+
   turn = @running() else never
   @retire(turn, ticks, is_done: true, log)
 }
@@ -215,6 +260,7 @@ fn Kernel.charge(edit self, turn: Turn, ticks: Ticks) -> Overrun? {
   @now += ticks
   edit job = @slots[turn.job.task].job
   job.ticks_used += ticks
+  proof count_changes_at(old @slots, old @usual_queue, @slots, @usual_queue, turn.job.task)
   if ticks < turn.budget { return none }
 
   // This is the whole switch. From here on, `running` reads the vital queue.
@@ -236,23 +282,42 @@ fn Kernel.retire(edit self, turn: Turn, ticks: Ticks, is_done: Bool, log: fn(Eve
   if @slots[task].is_vital { @vital_queue.remove(task) } else { @routine_count -= 1 }
   report(Event { at: @now, job, what: if is_done { :finished } else { :cut_off } }, log)
 
-  match @overrun {
-    none => @usual_queue.remove(task)
-    some(cause) => if @vital_queue.is_empty() {
-      shed_suspended(edit @usual_queue, @slots, @now, cause, log)
-      @routine_count = 0
-      @overrun = none
-      report(Event { at: @now, job, what: :resumed(cause) }, log)
-    }
+  if @overrun is none { @usual_queue.remove(task) }
+  proof count_changes_at(old @slots, old @usual_queue, @slots, @usual_queue, task)
+  if @overrun is some(cause) and @vital_queue.is_empty() {
+    shed_suspended(edit @usual_queue, @slots, @now, cause, log)
+    proof empty_queue_has_no_jobs(@slots, @usual_queue)
+    @routine_count = 0
+    @overrun = none
+    report(Event { at: @now, job, what: :resumed(cause) }, log)
   }
 }
 
 // Empties the usual queue. Its vital jobs have all ended since the switch.
 fn shed_suspended(edit queue: Queue, slots: [Slot], now: Int, cause: Overrun, log: fn(Event)) {
+  proved require every at, slot in slots { slot.job.task == at }
   claim queue.places() == (old queue).places()
   claim every task in 0..queue.places() { queue.time_of(task) is none }
+  claim every at, slot in slots {
+    if not slot.is_vital and (old queue).time_of(at) is not none { has_reported_end(slot.job) }
+  }
 
   while queue.first() is some(first) {
+    invariant queue.places() == (old queue).places()
+    invariant every task in 0..queue.places() {
+      queue.time_of(task) is none or queue.time_of(task) == (old queue).time_of(task)
+    }
+
+    invariant every at, slot in slots {
+      if not slot.is_vital and (old queue).time_of(at) is not none and queue.time_of(at) is none {
+        has_reported_end(slot.job)
+      }
+    }
+
+    invariant every report(event, _) returned _ {
+      if event.what is :shed(_) { queue.time_of(event.job.task) is none }
+    }
+
     queue.remove(first.task)
     slot = slots[first.task]
     if not slot.is_vital {

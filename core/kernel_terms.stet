@@ -9,6 +9,20 @@ spec fn Kernel.is_pending(self, task: Int) -> Bool {
       is not none
 }
 
+spec fn Kernel.pending(self, task: Int) -> Job? {
+  if @is_pending(task) { @slots[task].job } else { none }
+}
+
+// How many routine jobs are in a queue.
+spec fn routine_jobs(slots: [Slot], queue: Queue) -> Int {
+  opaque
+  range_list(0, slots.size).sum(task => Int(is_routine_job(slots, queue, task)))
+}
+
+spec fn is_routine_job(slots: [Slot], queue: Queue, task: Int) -> Bool {
+  slots.get(task) is some(slot) and not slot.is_vital and queue.time_of(task) is not none
+}
+
 // Whether a task has a pending job that isn't suspended.
 spec fn Kernel.is_ready(self, task: Int) -> Bool {
   @is_pending(task) and (@slots[task].is_vital or @overrun is none)
@@ -71,4 +85,85 @@ spec fn Kernel.would_overrun(self, ticks: Int) -> Bool {
     and slot.is_vital
     and turn.job.ticks_used + ticks == slot.usual_cost
     and slot.usual_cost < slot.pessimistic_cost
+}
+
+// Whether the running job ends after these ticks: it's done, or has used the most that it declared.
+spec fn Kernel.would_end(self, ticks: Int, is_done: Bool) -> Bool {
+  @running() is some(turn)
+    and @slots.get(turn.job.task) is some(slot)
+    and (is_done or turn.job.ticks_used + ticks == slot.pessimistic_cost)
+}
+
+// Whether these ticks bring the idle moment, by ending the last vital job of an overrun.
+spec fn Kernel.would_resume(self, ticks: Int, is_done: Bool) -> Bool {
+  @overrun is not none and @would_end(ticks, is_done) and every task in 0..@slots.size {
+    if @is_ready(task) { @running()?.job.task == task }
+  }
+}
+
+// Whether `job` is the running one, with these ticks counted against it.
+spec fn Kernel.has_run(self, job: Job, ticks: Int) -> Bool {
+  @running() is some(turn)
+    and job.ticks_used == turn.job.ticks_used + ticks
+    and job == Job { ..turn.job, ticks_used: job.ticks_used }
+}
+
+// What some ticks do to the clock and the pending jobs. Only the running job is charged for them,
+// and no other job goes until the idle moment.
+spec fn Kernel.follows(self, earlier: Kernel, ticks: Int, is_done: Bool) -> Bool {
+  resumes = earlier.would_resume(ticks, is_done)
+  @now == earlier.now + ticks
+    and (if earlier.overrun is not none { (@overrun is none) == resumes })
+    and every task in 0..@slots.size {
+      if resumes {
+        @pending(task) is none
+      } else if earlier.running()?.job.task != task {
+        @pending(task) == earlier.pending(task)
+      } else if earlier.would_end(ticks, is_done) {
+        @pending(task) is none
+      } else {
+        @pending(task) is some(job) and earlier.has_run(job, ticks)
+      }
+    }
+}
+
+// Whether an event really happens at the end of these ticks.
+spec fn Kernel.is_true_report(self, event: Event, ticks: Int, is_done: Bool) -> Bool {
+  job = event.job
+  has_run = @has_run(job, ticks)
+  event.at == @now + ticks and match event.what {
+    :finished => has_run and is_done
+    :cut_off => has_run and not is_done and @would_end(ticks, is_done)
+    :overran(overrun) => {
+      is_exact = overrun.at == event.at
+        and overrun.job == job
+        and overrun.suspended == routine_jobs(@slots, @usual_queue)
+      has_run and not is_done and @overrun is none and @would_overrun(ticks) and is_exact
+    }
+    :shed(cause) => {
+      is_suspended = @pending(job.task) == job and not @slots[job.task].is_vital
+      is_suspended and @overrun == cause and @would_resume(ticks, is_done)
+    }
+    :resumed(cause) => has_run and @overrun == cause and @would_resume(ticks, is_done)
+  }
+}
+
+spec fn has_reported_end(job: Job) -> Bool {
+  any report(event, _) returned _ {
+    event.job.task == job.task and event.what is :finished | :cut_off | :shed(_)
+  }
+}
+
+// No job has vanished, and shedding hasn't started or stopped, without an event that says so.
+spec fn Kernel.has_reported_changes(self, earlier: Kernel) -> Bool {
+  (every task in 0..@slots.size {
+    if earlier.pending(task) is some(job) { @is_pending(task) or has_reported_end(job) }
+  })
+    and (@overrun == earlier.overrun or any report(event, _) returned _ {
+      match event.what {
+        :overran(overrun) => @overrun == overrun
+        :resumed(_) => @overrun is none
+        else => false
+      }
+    })
 }

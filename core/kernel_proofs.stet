@@ -1,0 +1,34 @@
+// Lemmas for the kernel's claims.
+
+part of kernel
+
+proof fn count_changes_at(
+  slots: [Slot],
+  queue: Queue,
+  later_slots: [Slot],
+  later_queue: Queue,
+  task: Int,
+) {
+  require 0 <= task < slots.size, later_slots.size == slots.size
+  require every other in 0..slots.size {
+    other == task
+      or is_routine_job(slots, queue, other) == is_routine_job(later_slots, later_queue, other)
+  }
+
+  claim routine_jobs(slots, queue) - Int(is_routine_job(slots, queue, task))
+    == routine_jobs(later_slots, later_queue) - Int(is_routine_job(later_slots, later_queue, task))
+
+  sum_differs_at(
+    range_list(0, slots.size),
+    task,
+    at => Int(is_routine_job(slots, queue, at)),
+    at => Int(is_routine_job(later_slots, later_queue, at)),
+  )
+}
+
+proof fn empty_queue_has_no_jobs(slots: [Slot], queue: Queue) {
+  require every task in 0..queue.places() { queue.time_of(task) is none }
+  claim routine_jobs(slots, queue) == 0
+
+  sum_bounds(range_list(0, slots.size), at => Int(is_routine_job(slots, queue, at)), 0, 0)
+}
