@@ -9,6 +9,7 @@ part plan_proofs
 import big { Integer }
 import ./fraction { Fraction }
 import ./load { Loads, is_common_period, loads_of, pessimistic_work, routine_work, usual_work }
+import ./regime { Regime, Share }
 import ./task { Span, Task }
 
 // A set of tasks that has been accepted. From here on, a task is known by its position in the set.
@@ -28,6 +29,9 @@ pub type Plan {
     @virtual_deadlines[at] <= task.period
       and (task.is_vital or @virtual_deadlines[at] == task.period)
   }
+
+  // Every plan has passed the test that the proof of deadlines starts from.
+  claim @regime().fits()
 
 // Which of the two loads is more than 1, and what it is.
 pub type Overload = usually(Fraction) | after_overrun(Fraction)
@@ -100,7 +104,43 @@ pub fn Plan.new(tasks: [Task]) -> Plan fails Overload {
     routine_task_fits(tasks, whole, task)
   }
 
+  proof accepted_set_fits(
+    tasks,
+    virtual_deadlines,
+    whole,
+    factor.numerator.value(),
+    factor.denominator.value(),
+  )
   Plan { tasks, virtual_deadlines, factor, usual_load, overrun_load }
+}
+
+internal spec fn Plan.regime(self) -> Regime {
+  regime_of(
+    @tasks,
+    @virtual_deadlines,
+    @usual_load.denominator.value(),
+    @factor.numerator.value(),
+    @factor.denominator.value(),
+  )
+}
+
+spec fn regime_of(tasks: [Task], windows: [Span], whole: Int, top: Int, bottom: Int) -> Regime {
+  require windows.size == tasks.size
+
+  shares = range_list(0, tasks.size).map(at => share_of(tasks[at], windows[at], whole))
+  Regime { whole, top, bottom, shares }
+}
+
+spec fn share_of(task: Task, window: Int, whole: Int) -> Share {
+  Share {
+    is_vital: task.is_vital,
+    period: task.period,
+    window,
+    cost: task.usual_cost,
+    rate: whole / task.period * task.usual_cost,
+    worst_cost: task.pessimistic_cost,
+    worst_rate: whole / task.period * task.pessimistic_cost,
+  }
 }
 
 fn shortening_factor(loads: Loads) -> Fraction {
