@@ -1,0 +1,202 @@
+// The steps of the argument in workload.stet.
+
+part of workload
+
+proof fn room_for(load: Workload, task: Int, horizon: Horizon) {
+  require load.has_room(), load.is_within(task, horizon)
+  claim load.fits_before(horizon)
+}
+
+proof fn demand_is_not_negative(load: Workload, task: Int, horizon: Horizon) {
+  require load.is_orderly(), 0 <= task < load.jobs.size
+  claim load.demand(task, horizon) >= 0
+
+  prove load.regime.is_exact(load.regime.shares[task])
+}
+
+proof fn total_includes(load: Workload, task: Int, horizon: Horizon, count: Int) {
+  require load.is_orderly(), 0 <= task, 0 <= count <= load.jobs.size
+  claim load.total_demand(horizon, count)
+    >= if task < count { load.demand(task, horizon) } else { 0 }
+
+  if count > 0 {
+    total_includes(load, task, horizon, count - 1)
+    demand_is_not_negative(load, count - 1, horizon)
+  }
+}
+
+// Running.
+
+proof fn running_lowers_demand(
+  load: Workload,
+  later: Workload,
+  task: Int,
+  ticks: Int,
+  horizon: Horizon,
+  count: Int,
+) {
+  require load.is_orderly(), load.is_ready(task), 0 <= ticks <= load.jobs[task].left
+  require later.differs_only_at(load, task), later.now == load.now + ticks
+  require later.jobs[task].deadline == load.jobs[task].deadline
+  require if later.is_ready(task) { later.jobs[task].left == load.jobs[task].left - ticks }
+  require load.due(task) <= horizon.due, 0 <= count <= load.jobs.size
+  claim later.total_demand(horizon, count)
+      + (if task < count { ticks * load.regime.whole } else { 0 })
+    <= load.total_demand(horizon, count)
+
+  if count > 0 {
+    spec at = count - 1
+    running_lowers_demand(load, later, task, ticks, horizon, at)
+    prove load.regime.is_exact(load.regime.shares[at])
+    prove if at == task {
+      later.demand(at, horizon) + ticks * load.regime.whole <= load.demand(at, horizon)
+    }
+
+    prove later.demand(at, horizon) <= load.demand(at, horizon)
+  }
+}
+
+// Releasing.
+
+// With no job due by the horizon, only the tasks' rates are left.
+proof fn demand_is_only_rates(load: Workload, horizon: Horizon, count: Int) {
+  require load.is_orderly(), 0 <= count <= load.jobs.size, load.now <= horizon.due
+  require every task in 0..load.jobs.size { not load.is_counted(task, horizon) }
+  claim load.total_demand(horizon, count)
+    <= load.regime.vital_rate(count) * max(horizon.deadline - load.now, 0)
+      + load.regime.routine_rate(count) * (horizon.due - load.now)
+
+  if count > 0 {
+    spec at = count - 1
+    spec share = load.regime.shares[at]
+    demand_is_only_rates(load, horizon, at)
+    prove load.regime.is_exact(share) and not load.is_counted(at, horizon)
+    prove load.demand(at, horizon)
+      <= share.rate
+        * if share.is_vital { max(horizon.deadline - load.now, 0) } else { horizon.due - load.now }
+  }
+}
+
+// U / x + R <= 1 is what makes those rates fit.
+proof fn rates_fit(whole: Int, top: Int, bottom: Int, u: Int, r: Int, real: Int, virtual: Int) {
+  require whole > 0, 0 < top <= bottom, u >= 0, r >= 0, real >= 0, virtual >= 0
+  require u * bottom + r * top <= whole * top, top * real < bottom * (virtual + 1)
+  claim u * real + r * virtual < whole * (virtual + 1)
+
+  prove (u * bottom + r * top) * (virtual + 1) <= whole * top * (virtual + 1)
+  prove if u > 0 { u * (top * real) < u * (bottom * (virtual + 1)) }
+  prove top * (u * real + r * virtual) < top * (whole * (virtual + 1))
+}
+
+proof fn earlier_start_is_in_step(regime: Regime, start: Int, earlier: Int, horizon: Horizon) {
+  require 0 < regime.top <= regime.bottom, earlier <= start, is_in_step(regime, start, horizon)
+  claim is_in_step(regime, earlier, horizon)
+}
+
+proof fn counted_job_is_within(load: Workload, task: Int, horizon: Horizon) {
+  require load.is_orderly(),
+    load.is_counted(task, horizon),
+    is_in_step(load.regime, load.now, horizon)
+  claim load.is_within(task, horizon)
+
+  spec share = load.regime.shares[task]
+  earlier_start_is_in_step(load.regime, load.now, load.released(task), horizon)
+  prove load.regime.is_exact(share)
+  if load.due(task) > horizon.due {
+    prove share.period * load.regime.top
+      <= load.regime.top * (horizon.deadline - load.released(task))
+    prove share.window * load.regime.bottom
+      < load.regime.bottom * (horizon.due + 1 - load.released(task))
+  }
+}
+
+// There's room for a job that would be released now, as there is for those that are ready.
+proof fn room_from_now(load: Workload, horizon: Horizon) {
+  require load.is_safe(), load.now <= horizon.due, is_in_step(load.regime, load.now, horizon)
+  claim load.fits_before(horizon)
+
+  spec regime = load.regime
+  spec count = load.jobs.size
+  prove every task in 0..count {
+    if load.is_counted(task, horizon) { load.fits_before(horizon) }
+  } by {
+    counted_job_is_within(load, task, horizon)
+    room_for(load, task, horizon)
+  }
+
+  if every task in 0..count { not load.is_counted(task, horizon) } {
+    demand_is_only_rates(load, horizon, count)
+    rates_are_not_negative(regime, count)
+    rates_fit(
+      regime.whole,
+      regime.top,
+      regime.bottom,
+      regime.vital_rate(count),
+      regime.routine_rate(count),
+      max(horizon.deadline - load.now, 0),
+      horizon.due - load.now,
+    )
+  }
+}
+
+// A new job's cost was already there as its task's rate, up to a horizon that takes in its
+// deadline.
+proof fn release_adds_no_demand(
+  load: Workload,
+  later: Workload,
+  task: Int,
+  horizon: Horizon,
+  wider: Horizon,
+  count: Int,
+) {
+  require load.is_orderly(), later.is_release_of(load, task), 0 <= count <= load.jobs.size
+  require wider.due == horizon.due, wider.deadline >= horizon.deadline
+  require if load.regime.shares[task].is_vital and later.due(task) <= horizon.due {
+    wider.deadline >= later.jobs[task].deadline
+  }
+
+  claim later.total_demand(horizon, count) <= load.total_demand(wider, count)
+
+  if count > 0 {
+    spec at = count - 1
+    release_adds_no_demand(load, later, task, horizon, wider, at)
+    prove load.regime.is_exact(load.regime.shares[at])
+    prove if at != task { later.demand(at, horizon) <= load.demand(at, wider) }
+    if at == task {
+      spec share = load.regime.shares[at]
+      spec end = if share.is_vital { wider.deadline } else { wider.due }
+      prove load.demand(at, wider) >= share.rate * max(end - load.now, 0)
+      if later.is_counted(at, horizon) {
+        prove end >= load.now + share.period
+        prove later.demand(at, horizon)
+          <= share.rate * share.period + share.rate * (end - load.now - share.period)
+      } else {
+        prove later.demand(at, horizon) <= share.rate * max(end - load.now, 0)
+      }
+    }
+  }
+}
+
+proof fn release_leaves_room(
+  load: Workload,
+  later: Workload,
+  task: Int,
+  other: Int,
+  horizon: Horizon,
+) {
+  require load.is_safe(), later.is_release_of(load, task), later.is_within(other, horizon)
+  claim later.fits_before(horizon)
+
+  spec share = load.regime.shares[task]
+  spec deadline = later.jobs[task].deadline
+  spec is_wider = share.is_vital and later.due(task) <= horizon.due and deadline > horizon.deadline
+  spec wider = if is_wider { Horizon { ..horizon, deadline } } else { horizon }
+  prove load.regime.is_exact(share)
+  if is_wider {
+    prove is_in_step(load.regime, load.now, wider)
+    earlier_start_is_in_step(load.regime, load.now, later.released(other), wider)
+  }
+
+  if other == task { room_from_now(load, wider) } else { room_for(load, other, wider) }
+  release_adds_no_demand(load, later, task, horizon, wider, load.jobs.size)
+}
