@@ -6,7 +6,7 @@
 
 part workload_proofs
 
-import ./regime { Regime, Share, rates_are_not_negative }
+import ./regime { Regime, Share, fits_after_switch, rates_are_not_negative }
 
 // How far a task has got. `deadline` is its latest job's real one, so it releases no other before
 // then. `left` is what a ready job has left of its share's cost.
@@ -145,6 +145,22 @@ internal proof fn release_is_safe(load: Workload, later: Workload, task: Int) {
   }
 }
 
+// The kernel switches, at any moment.
+internal proof fn switch_is_safe(load: Workload, later: Workload) {
+  require load.is_safe(), later.is_switch_of(load)
+  claim later.is_safe()
+
+  fits_after_switch(load.regime)
+  prove later.is_orderly()
+  prove every task in 0..later.jobs.size {
+    every horizon: Horizon {
+      if later.is_within(task, horizon) { later.fits_before(horizon) }
+    }
+  } by {
+    switch_leaves_room(load, later, task, horizon)
+  }
+}
+
 internal spec fn Workload.differs_only_at(self, earlier: Workload, task: Int) -> Bool {
   @regime == earlier.regime
     and 0 <= task < @jobs.size
@@ -160,4 +176,19 @@ internal spec fn Workload.is_release_of(self, earlier: Workload, task: Int) -> B
     and @is_ready(task)
     and @released(task) == @now
     and @jobs[task].left == @regime.shares[task].cost
+}
+
+// Routine jobs are suspended, and each vital one may now take its pessimistic cost.
+internal spec fn Workload.is_switch_of(self, earlier: Workload) -> Bool {
+  @regime == earlier.regime.after_switch()
+    and @now == earlier.now
+    and @jobs.size == earlier.jobs.size
+    and @jobs.size == earlier.regime.shares.size
+    and every task, job in @jobs {
+      share = earlier.regime.shares[task]
+      before = earlier.jobs[task]
+      job.deadline == before.deadline
+        and job.is_ready == (before.is_ready and share.is_vital)
+        and if job.is_ready { job.left == before.left + share.worst_cost - share.cost }
+    }
 }

@@ -200,3 +200,129 @@ proof fn release_leaves_room(
   if other == task { room_from_now(load, wider) } else { room_for(load, other, wider) }
   release_adds_no_demand(load, later, task, horizon, wider, load.jobs.size)
 }
+
+// Switching. Of the vital jobs with a real deadline by some tick, take the one that was released
+// first, at `start`. There was room for the usual costs in the first x of the time from then until
+// that tick, and the pessimistic costs add no more than the other 1 - x.
+
+spec fn Workload.is_ready_by(self, task: Int, deadline: Int) -> Bool {
+  @is_ready(task) and @jobs[task].deadline <= deadline
+}
+
+// Of `task` and the first `count` tasks, the one whose job that's due by then was released first.
+spec fn Workload.oldest(self, task: Int, deadline: Int, count: Int) -> Int {
+  require @is_ready_by(task, deadline)
+  claim @is_ready_by(result, deadline)
+  claim every other in 0..count {
+    if @is_ready_by(other, deadline) { @released(result) <= @released(other) }
+  }
+
+  if count <= 0 { return task }
+  best = @oldest(task, deadline, count - 1)
+  if @is_ready_by(count - 1, deadline) and @released(count - 1) < @released(best) {
+    count - 1
+  } else {
+    best
+  }
+}
+
+proof fn switch_adds_to_one(
+  load: Workload,
+  later: Workload,
+  task: Int,
+  start: Int,
+  horizon: Horizon,
+  usual: Horizon,
+) {
+  spec share = load.regime.shares[task]
+
+  require load.is_orderly(), later.is_switch_of(load), 0 <= task < load.jobs.size
+  require start <= load.now,
+    start <= usual.deadline,
+    horizon.deadline <= horizon.due,
+    usual.deadline == horizon.due
+  require if later.is_ready_by(task, horizon.due) { start <= later.released(task) }
+
+  claim later.demand(task, horizon)
+    <= load.demand(task, usual)
+      + (if share.is_vital { share.worst_rate - share.rate } else { 0 }) * (usual.deadline - start)
+
+  spec extra = share.worst_rate - share.rate
+  spec future = max(usual.deadline - max(load.now, load.jobs[task].deadline), 0)
+  prove load.regime.is_exact(share) and later.regime.shares[task] == share.after_switch()
+  demand_is_not_negative(load, task, usual)
+  if not share.is_vital {
+    prove later.demand(task, horizon) == 0
+  } else if later.is_counted(task, horizon) {
+    prove load.is_counted(task, usual) and share.period + future <= usual.deadline - start
+    prove later.demand(task, horizon)
+      <= later.jobs[task].left * load.regime.whole + share.worst_rate * future
+    prove later.jobs[task].left * load.regime.whole
+      == load.jobs[task].left * load.regime.whole + extra * share.period
+    prove extra * (share.period + future) <= extra * (usual.deadline - start)
+  } else {
+    prove later.demand(task, horizon) <= share.worst_rate * future
+    prove load.demand(task, usual) >= share.rate * future
+    prove extra * future <= extra * (usual.deadline - start)
+  }
+}
+
+proof fn switch_adds_to_all(
+  load: Workload,
+  later: Workload,
+  start: Int,
+  horizon: Horizon,
+  usual: Horizon,
+  count: Int,
+) {
+  require load.is_orderly(), later.is_switch_of(load), 0 <= count <= load.jobs.size
+  require start <= load.now,
+    start <= usual.deadline,
+    horizon.deadline <= horizon.due,
+    usual.deadline == horizon.due
+  require every task in 0..load.jobs.size {
+    if later.is_ready_by(task, horizon.due) { start <= later.released(task) }
+  }
+
+  claim later.total_demand(horizon, count)
+    <= load.total_demand(usual, count) + load.regime.extra_rate(count) * (usual.deadline - start)
+
+  if count > 0 {
+    switch_adds_to_all(load, later, start, horizon, usual, count - 1)
+    switch_adds_to_one(load, later, count - 1, start, horizon, usual)
+  }
+}
+
+// P - U <= 1 - x is what makes the extra work fit in the rest of the time.
+proof fn extra_fits(whole: Int, top: Int, bottom: Int, extra: Int, length: Int) {
+  require whole > 0, 0 < top <= bottom, length >= 0, extra * bottom <= whole * (bottom - top)
+  claim extra * length <= whole * (length - length * top / bottom)
+
+  spec rest = length - length * top / bottom
+  prove extra * bottom * length <= whole * (bottom - top) * length
+  prove (bottom - top) * length <= bottom * rest
+  prove bottom * (extra * length) <= bottom * (whole * rest)
+}
+
+proof fn switch_leaves_room(load: Workload, later: Workload, task: Int, horizon: Horizon) {
+  require load.is_safe(), later.is_switch_of(load), later.is_within(task, horizon)
+  claim later.fits_before(horizon)
+
+  spec regime = load.regime
+  spec count = load.jobs.size
+  prove later.is_ready_by(task, horizon.due) and horizon.deadline <= horizon.due
+  spec oldest = later.oldest(task, horizon.due, count)
+  spec share = regime.shares[oldest]
+  spec start = load.released(oldest)
+  spec length = horizon.due - start
+  spec usual = Horizon { due: start + length * regime.top / regime.bottom, deadline: horizon.due }
+  prove regime.is_exact(share)
+    and share.is_vital
+    and share.period <= length
+    and start == later.released(oldest)
+  prove share.window * regime.bottom <= length * regime.top
+  prove load.is_within(oldest, usual)
+  room_for(load, oldest, usual)
+  switch_adds_to_all(load, later, start, horizon, usual, count)
+  extra_fits(regime.whole, regime.top, regime.bottom, regime.extra_rate(count), length)
+}
