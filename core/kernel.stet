@@ -10,6 +10,11 @@ part kernel_terms, kernel_proofs
 import ./event { Event, Job, Overrun }
 import ./plan { Plan }
 import ./queue { Queue }
+import ./regime { Regime, Share }
+import ./workload {
+  Progress, Workload, idle_is_safe, jobs_are_in_time, release_is_safe, running_is_safe,
+  switch_is_safe,
+}
 import ./task { Span, Task, Ticks, max_ticks }
 
 pub type Kernel {
@@ -23,22 +28,40 @@ pub type Kernel {
   vital_queue: Queue,
   // How many routine jobs are in the usual queue, so that the switch needn't count them.
   routine_count: Int = 0,
+  // The plan's exact loads, which only proofs read.
+  regime: ProofOnly<Regime>,
 }
+  // No job is late. A ready one can use all of its budget and still be done when it's due, and
+  // that's no later than its real deadline. A pending vital job is always ready.
+  claim every at, slot in @slots {
+    if @is_ready(at) { @now + @budget(at) <= @due(at) <= slot.job.deadline }
+  }
+
+  // That follows from these, by the argument in workload.stet.
+  claim @regime.fits() and @regime.shares.size == @slots.size
+  claim every at, slot in @slots { slot.has_share(@regime.shares[at]) }
+  claim @workload().is_safe()
+
+  // The queues and the count agree with the slots.
   claim @usual_queue.places() == max(@slots.size, 1)
   claim @vital_queue.places() == max(@slots.size, 1)
   claim if @slots.is_empty() {
     @usual_queue.time_of(0) is none and @vital_queue.time_of(0) is none
   }
-  claim every at, slot in @slots { slot.job.task == at }
+  claim every at, slot in @slots {
+    slot.job.task == at and slot.job.deadline <= slot.earliest_release
+  }
   claim every at in 0..@slots.size { @is_queued_rightly(at) }
   claim every at in 0..@slots.size {
     if @is_ready(at) { @is_under_way(at) }
   }
   claim @routine_count == routine_jobs(@slots, @usual_queue)
+
   // Routine work is never shed while the processor is idle.
   claim if @overrun is not none {
     any at in 0..@slots.size { @is_ready(at) }
   }
+
   // No call changes what a task declared.
   claim every method {
     @slots.size == (old @slots).size
@@ -95,7 +118,15 @@ pub fn Kernel.new(plan: Plan) -> Kernel {
 
   usual_queue = Queue(count)
   proof empty_queue_has_no_jobs(slots, usual_queue)
-  Kernel { slots, usual_queue, vital_queue: Queue(count) }
+  kernel = Kernel {
+    slots,
+    usual_queue,
+    vital_queue: Queue(count),
+    regime: proof_only(plan.regime()),
+  }
+
+  proof idle_is_safe(kernel.workload())
+  kernel
 }
 
 // Returns the job that should be running now, or none if the processor is idle.
@@ -176,6 +207,7 @@ pub fn Kernel.release(edit self, task: Size, log: fn(Event)) -> ignorable Job fa
   if not slot.is_vital and @overrun is some(cause) {
     report(Event { at: @now, job, what: :shed(cause) }, log)
     proof count_changes_at(old @slots, old @usual_queue, @slots, @usual_queue, task)
+    prove @workload() == (old self).workload()
     return job
   }
 
@@ -186,6 +218,8 @@ pub fn Kernel.release(edit self, task: Size, log: fn(Event)) -> ignorable Job fa
   if slot.is_vital { @vital_queue.put(task, deadline) } else { @routine_count += 1 }
   if @overrun is none { @usual_queue.put(task, @now + slot.virtual_deadline) }
   proof count_changes_at(old @slots, old @usual_queue, @slots, @usual_queue, task)
+  proof release_is_safe((old self).workload(), @workload(), task)
+  proof jobs_are_in_time(@workload())
   job
 }
 
@@ -213,6 +247,7 @@ pub fn Kernel.advance(edit self, ticks: Ticks, log: fn(Event)) {
 
   turn = @running() else {
     @now += ticks
+    proof idle_is_safe(@workload())
     return
   }
 
@@ -261,11 +296,16 @@ fn Kernel.charge(edit self, turn: Turn, ticks: Ticks) -> Overrun? {
   edit job = @slots[turn.job.task].job
   job.ticks_used += ticks
   proof count_changes_at(old @slots, old @usual_queue, @slots, @usual_queue, turn.job.task)
+  spec charged = @workload()
+  proof running_is_safe((old self).workload(), charged, turn.job.task, ticks)
+  proof jobs_are_in_time(charged)
   if ticks < turn.budget { return none }
 
   // This is the whole switch. From here on, `running` reads the vital queue.
   overrun = Overrun { at: @now, job, suspended: @routine_count }
   @overrun = overrun
+  proof switch_is_safe(charged, @workload())
+  proof jobs_are_in_time(@workload())
   overrun
 }
 
@@ -284,11 +324,14 @@ fn Kernel.retire(edit self, turn: Turn, ticks: Ticks, is_done: Bool, log: fn(Eve
 
   if @overrun is none { @usual_queue.remove(task) }
   proof count_changes_at(old @slots, old @usual_queue, @slots, @usual_queue, task)
+  proof running_is_safe((old self).workload(), @workload(), task, ticks)
+  proof jobs_are_in_time(@workload())
   if @overrun is some(cause) and @vital_queue.is_empty() {
     shed_suspended(edit @usual_queue, @slots, @now, cause, log)
     proof empty_queue_has_no_jobs(@slots, @usual_queue)
     @routine_count = 0
     @overrun = none
+    proof idle_is_safe(@workload())
     report(Event { at: @now, job, what: :resumed(cause) }, log)
   }
 }

@@ -45,6 +45,12 @@ fn Bench.finish(edit self, ticks: Ticks) {
 
 fn Bench.running(self) -> Int? { @kernel.running()?.job.task }
 
+// Every field of the kernel but the one for proofs, which can't be compared.
+fn Bench.state(self) -> (Int, Overrun?, List<Slot>, Queue, Queue, Int) {
+  Kernel { now, overrun, slots, usual_queue, vital_queue, routine_count, regime: _ } = @kernel
+  (now, overrun, slots, usual_queue, vital_queue, routine_count)
+}
+
 test "a vital job goes ahead of a routine one that's really due sooner" {
   var bench = Bench()
   bench.release([trend, flame])
@@ -87,9 +93,9 @@ test "a job can't be released within a period of the last, but may come later" {
   bench.release([tally])
   bench.finish(1)
   bench.advance(3)
-  before = bench.kernel
+  before = bench.state()
   expect bench.release([tally]) fails :too_soon(5)
-  expect bench.kernel == before
+  expect bench.state() == before
   bench.advance(3)
   bench.release([tally])
   expect bench.kernel.running()?.job.deadline == 12

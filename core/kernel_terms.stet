@@ -62,6 +62,27 @@ spec fn Kernel.is_under_way(self, task: Int) -> Bool {
     and slot.earliest_release == slot.job.deadline
 }
 
+// The kernel's state, as the proof of deadlines sees it.
+spec fn Kernel.workload(self) -> Workload {
+  Workload {
+    regime: if @overrun is none { @regime } else { @regime.after_switch() },
+    now: @now,
+    jobs: range_list(0, @slots.size).map(task => Progress {
+      is_ready: @is_ready(task),
+      deadline: @slots.get(task)?.job.deadline else 0,
+      left: @budget(task),
+    }),
+  }
+}
+
+spec fn Slot.has_share(self, share: Share) -> Bool {
+  @is_vital == share.is_vital
+    and @period == share.period
+    and @virtual_deadline == share.window
+    and @usual_cost == share.cost
+    and @pessimistic_cost == share.worst_cost
+}
+
 spec fn Slot.is_for(self, task: Task) -> Bool {
   @is_vital == task.is_vital
     and @period == task.period

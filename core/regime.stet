@@ -18,6 +18,7 @@ internal spec data Regime { whole: Int, top: Int, bottom: Int, shares: List<Shar
 
 // U / x + R <= 1, and P - U <= 1 - x. For a plan's x, those are the acceptance test.
 internal spec fn Regime.fits(self) -> Bool {
+  opaque
   count = @shares.size
   @whole > 0
     and 0 < @top <= @bottom

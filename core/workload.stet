@@ -17,7 +17,10 @@ internal spec data Workload { regime: Regime, now: Int, jobs: List<Progress> }
 // A tick by which jobs may count as due, and a real deadline that vital ones among them may have.
 internal spec data Horizon { due: Int, deadline: Int }
 
-internal spec fn Workload.is_safe(self) -> Bool { @is_orderly() and @has_room() }
+internal spec fn Workload.is_safe(self) -> Bool {
+  opaque
+  @is_orderly() and @has_room()
+}
 
 internal spec fn Workload.is_orderly(self) -> Bool {
   @regime.fits() and @jobs.size == @regime.shares.size and every task, job in @jobs {
@@ -88,18 +91,14 @@ internal spec fn Workload.due(self, task: Int) -> Int {
   @released(task) + (@regime.shares.get(task)?.window else 0)
 }
 
-// A ready job has time to use all that it has left before it's due.
-internal proof fn job_is_in_time(load: Workload, task: Int) {
-  require load.is_safe(), load.is_ready(task)
-  claim load.now + load.jobs[task].left <= load.due(task)
-
-  spec horizon = Horizon { due: load.due(task), deadline: load.released(task) }
-  prove load.regime.is_exact(load.regime.shares[task])
-  prove is_in_step(load.regime, load.released(task), horizon)
-  room_for(load, task, horizon)
-  total_includes(load, task, horizon, load.jobs.size)
-  prove load.jobs[task].left * load.regime.whole <= load.demand(task, horizon)
-  prove load.jobs[task].left * load.regime.whole < load.regime.whole * (horizon.due + 1 - load.now)
+// Each ready job has time to use all that it has left before it's due.
+internal proof fn jobs_are_in_time(load: Workload) {
+  require load.is_safe()
+  claim every task, job in load.jobs {
+    if job.is_ready { load.now + job.left <= load.due(task) }
+  } by {
+    job_is_in_time(load, task)
+  }
 }
 
 internal proof fn idle_is_safe(load: Workload) {

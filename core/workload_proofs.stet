@@ -25,6 +25,19 @@ proof fn total_includes(load: Workload, task: Int, horizon: Horizon, count: Int)
   }
 }
 
+proof fn job_is_in_time(load: Workload, task: Int) {
+  require load.is_safe(), load.is_ready(task)
+  claim load.now + load.jobs[task].left <= load.due(task)
+
+  spec horizon = Horizon { due: load.due(task), deadline: load.released(task) }
+  prove load.regime.is_exact(load.regime.shares[task])
+  prove is_in_step(load.regime, load.released(task), horizon)
+  room_for(load, task, horizon)
+  total_includes(load, task, horizon, load.jobs.size)
+  prove load.jobs[task].left * load.regime.whole <= load.demand(task, horizon)
+  prove load.jobs[task].left * load.regime.whole < load.regime.whole * (horizon.due + 1 - load.now)
+}
+
 // Running.
 
 proof fn running_lowers_demand(
