@@ -14,3 +14,26 @@ pub fn make_every_call(edit kernel: Kernel, task: Size, ticks: Ticks) {
   kernel.advance(ticks, _ => {})
   kernel.finish(ticks, _ => {})
 }
+
+// A caller that keeps to the rules never sees a panic. So the kernel's own checks for a late job
+// never fail, and its claims don't hold merely because of them.
+pub fn release_any_task(edit kernel: Kernel, task: Size) {
+  proved require task < kernel.task_count()
+  claim never panics
+
+  kernel.release(task, _ => {})
+}
+
+pub fn advance_within_budget(edit kernel: Kernel, ticks: Ticks) {
+  proved require ticks <= (kernel.running()?.budget else Int.max_value() - kernel.now)
+  claim never panics
+
+  kernel.advance(ticks, _ => {})
+}
+
+pub fn finish_within_budget(edit kernel: Kernel, ticks: Ticks) {
+  proved require kernel.running() is some(turn) and ticks <= turn.budget
+  claim never panics
+
+  kernel.finish(ticks, _ => {})
+}

@@ -11,11 +11,11 @@ import ./event { Event, Job, Overrun }
 import ./plan { Plan }
 import ./queue { Queue }
 import ./regime { Regime, Share }
+import ./task { Span, Task, Ticks, max_ticks }
 import ./workload {
   Progress, Workload, idle_is_safe, jobs_are_in_time, release_is_safe, running_is_safe,
   switch_is_safe,
 }
-import ./task { Span, Task, Ticks, max_ticks }
 
 pub type Kernel {
   pub readonly now: Int = 0,
@@ -42,20 +42,19 @@ pub type Kernel {
   claim every at, slot in @slots { slot.has_share(@regime.shares[at]) }
   claim @workload().is_safe()
 
-  // The queues and the count agree with the slots.
+  // The queues, the count and the clock agree with the slots.
   claim @usual_queue.places() == max(@slots.size, 1)
   claim @vital_queue.places() == max(@slots.size, 1)
   claim if @slots.is_empty() {
     @usual_queue.time_of(0) is none and @vital_queue.time_of(0) is none
   }
-  claim every at, slot in @slots {
-    slot.job.task == at and slot.job.deadline <= slot.earliest_release
-  }
+  claim every at, slot in @slots { slot.job.task == at }
   claim every at in 0..@slots.size { @is_queued_rightly(at) }
   claim every at in 0..@slots.size {
     if @is_ready(at) { @is_under_way(at) }
   }
   claim @routine_count == routine_jobs(@slots, @usual_queue)
+  claim @now >= 0
 
   // Routine work is never shed while the processor is idle.
   claim if @overrun is not none {
@@ -80,6 +79,7 @@ type Slot {
   earliest_release: Int = 0,
 } where usual_cost <= pessimistic_cost and (is_vital or usual_cost == pessimistic_cost)
   claim @virtual_deadline <= @period and (@is_vital or @virtual_deadline == @period)
+  claim @job.deadline <= @earliest_release and @release_count <= @earliest_release
 
 // The job that should be running, and the most ticks that it may run before the kernel is told.
 pub data Turn { job: Job, budget: Int }
