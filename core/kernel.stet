@@ -67,6 +67,11 @@ pub type Kernel {
       and every at, slot in @slots { slot.declares_same((old @slots)[at]) }
   }
 
+  // Only a release moves the time of a task's next one.
+  claim every method except [release] {
+    every at, slot in old @slots { @slots.get(at)?.earliest_release == slot.earliest_release }
+  }
+
 // A task and its latest job. No job outlasts its period, so a task never has two that are pending.
 type Slot {
   is_vital: Bool,
@@ -183,6 +188,8 @@ pub fn Kernel.release(edit self, task: Size, log: fn(Event)) -> ignorable Job fa
       and result.ticks_used == 0
       and @slots[task].earliest_release == result.deadline
   }
+
+  claim every at, slot in old @slots { at == task or @slots.get(at) == slot }
 
   // The job is pending unless it was shed, and it displaces no other.
   claim @now == old @now
