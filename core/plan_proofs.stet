@@ -64,8 +64,8 @@ proof fn accepted_set_fits(tasks: [Task], windows: [Span], whole: Int, top: Int,
 
   spec regime = regime_of(tasks, windows, whole, top, bottom)
   rates_are_loads(tasks, regime, tasks.size)
-  prove tasks[..tasks.size] == tasks
-  prove u * bottom + r * top <= whole * top
+
+  // With x = U / (1 - R), the test x R + P <= 1 is the same as P - U <= 1 - x.
   prove (p - u) * bottom <= whole * (bottom - top)
   prove every at, share in regime.shares { regime.is_exact(share) } by {
     share_is_exact(regime, tasks[at], windows[at])

@@ -31,10 +31,7 @@ proof fn root_is_at_most(nodes: [i128], at: Int) {
   require is_tree(nodes), 1 <= at < nodes.size
   claim nodes[1] <= nodes[at]
 
-  if at > 1 {
-    root_is_at_most(nodes, at / 2)
-    prove has_least_child(nodes, at / 2)
-  }
+  if at > 1 { root_is_at_most(nodes, at / 2) }
 }
 
 proof fn root_is_least_leaf(nodes: [i128]) {

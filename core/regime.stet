@@ -77,9 +77,6 @@ internal proof fn fits_after_switch(regime: Regime) {
   rates_are_not_negative(regime, count)
   rates_after_switch(regime, count)
   prove regime.vital_rate(count) * regime.bottom <= regime.whole * regime.top
-  prove (regime.vital_rate(count) + regime.extra_rate(count)) * regime.bottom
-    <= regime.whole * regime.bottom
-  prove regime.vital_rate(count) + regime.extra_rate(count) <= regime.whole
 }
 
 internal proof fn rates_are_not_negative(regime: Regime, count: Int) {

@@ -134,7 +134,6 @@ internal proof fn release_is_safe(load: Workload, later: Workload, task: Int) {
   require load.is_safe(), later.is_release_of(load, task)
   claim later.is_safe()
 
-  prove later.is_orderly()
   prove every other in 0..later.jobs.size {
     every horizon: Horizon {
       if later.is_within(other, horizon) { later.fits_before(horizon) }
@@ -150,7 +149,6 @@ internal proof fn switch_is_safe(load: Workload, later: Workload) {
   claim later.is_safe()
 
   fits_after_switch(load.regime)
-  prove later.is_orderly()
   prove every task in 0..later.jobs.size {
     every horizon: Horizon {
       if later.is_within(task, horizon) { later.fits_before(horizon) }

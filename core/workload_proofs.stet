@@ -7,22 +7,12 @@ proof fn room_for(load: Workload, task: Int, horizon: Horizon) {
   claim load.fits_before(horizon)
 }
 
-proof fn demand_is_not_negative(load: Workload, task: Int, horizon: Horizon) {
-  require load.is_orderly(), 0 <= task < load.jobs.size
-  claim load.demand(task, horizon) >= 0
-
-  prove load.regime.is_exact(load.regime.shares[task])
-}
-
 proof fn total_includes(load: Workload, task: Int, horizon: Horizon, count: Int) {
   require load.is_orderly(), 0 <= task, 0 <= count <= load.jobs.size
   claim load.total_demand(horizon, count)
     >= if task < count { load.demand(task, horizon) } else { 0 }
 
-  if count > 0 {
-    total_includes(load, task, horizon, count - 1)
-    demand_is_not_negative(load, count - 1, horizon)
-  }
+  if count > 0 { total_includes(load, task, horizon, count - 1) }
 }
 
 proof fn job_is_in_time(load: Workload, task: Int) {
@@ -30,11 +20,10 @@ proof fn job_is_in_time(load: Workload, task: Int) {
   claim load.now + load.jobs[task].left <= load.due(task)
 
   spec horizon = Horizon { due: load.due(task), deadline: load.released(task) }
-  prove load.regime.is_exact(load.regime.shares[task])
-  prove is_in_step(load.regime, load.released(task), horizon)
   room_for(load, task, horizon)
   total_includes(load, task, horizon, load.jobs.size)
-  prove load.jobs[task].left * load.regime.whole <= load.demand(task, horizon)
+
+  // What's left is less than a tick more than the time, and both are whole numbers.
   prove load.jobs[task].left * load.regime.whole < load.regime.whole * (horizon.due + 1 - load.now)
 }
 
@@ -60,12 +49,9 @@ proof fn running_lowers_demand(
   if count > 0 {
     spec at = count - 1
     running_lowers_demand(load, later, task, ticks, horizon, at)
-    prove load.regime.is_exact(load.regime.shares[at])
     prove if at == task {
       later.demand(at, horizon) + ticks * load.regime.whole <= load.demand(at, horizon)
     }
-
-    prove later.demand(at, horizon) <= load.demand(at, horizon)
   }
 }
 
@@ -95,10 +81,6 @@ proof fn rates_fit(whole: Int, top: Int, bottom: Int, u: Int, r: Int, real: Int,
   require whole > 0, 0 < top <= bottom, u >= 0, r >= 0, real >= 0, virtual >= 0
   require u * bottom + r * top <= whole * top, top * real < bottom * (virtual + 1)
   claim u * real + r * virtual < whole * (virtual + 1)
-
-  prove (u * bottom + r * top) * (virtual + 1) <= whole * top * (virtual + 1)
-  prove if u > 0 { u * (top * real) < u * (bottom * (virtual + 1)) }
-  prove top * (u * real + r * virtual) < top * (whole * (virtual + 1))
 }
 
 proof fn earlier_start_is_in_step(regime: Regime, start: Int, earlier: Int, horizon: Horizon) {
@@ -111,16 +93,6 @@ proof fn counted_job_is_within(load: Workload, task: Int, horizon: Horizon) {
     load.is_counted(task, horizon),
     is_in_step(load.regime, load.now, horizon)
   claim load.is_within(task, horizon)
-
-  spec share = load.regime.shares[task]
-  earlier_start_is_in_step(load.regime, load.now, load.released(task), horizon)
-  prove load.regime.is_exact(share)
-  if load.due(task) > horizon.due {
-    prove share.period * load.regime.top
-      <= load.regime.top * (horizon.deadline - load.released(task))
-    prove share.window * load.regime.bottom
-      < load.regime.bottom * (horizon.due + 1 - load.released(task))
-  }
 }
 
 // There's room for a job that would be released now, as there is for those that are ready.
@@ -134,12 +106,10 @@ proof fn room_from_now(load: Workload, horizon: Horizon) {
     if load.is_counted(task, horizon) { load.fits_before(horizon) }
   } by {
     counted_job_is_within(load, task, horizon)
-    room_for(load, task, horizon)
   }
 
   if every task in 0..count { not load.is_counted(task, horizon) } {
     demand_is_only_rates(load, horizon, count)
-    rates_are_not_negative(regime, count)
     rates_fit(
       regime.whole,
       regime.top,
@@ -183,8 +153,6 @@ proof fn release_adds_no_demand(
         prove end >= load.now + share.period
         prove later.demand(at, horizon)
           <= share.rate * share.period + share.rate * (end - load.now - share.period)
-      } else {
-        prove later.demand(at, horizon) <= share.rate * max(end - load.now, 0)
       }
     }
   }
@@ -263,20 +231,18 @@ proof fn switch_adds_to_one(
   spec extra = share.worst_rate - share.rate
   spec future = max(usual.deadline - max(load.now, load.jobs[task].deadline), 0)
   prove load.regime.is_exact(share) and later.regime.shares[task] == share.after_switch()
-  demand_is_not_negative(load, task, usual)
   if not share.is_vital {
+    // A routine task needs nothing after the switch.
     prove later.demand(task, horizon) == 0
   } else if later.is_counted(task, horizon) {
-    prove load.is_counted(task, usual) and share.period + future <= usual.deadline - start
+    // This job and those still to come all lie between `start` and the deadline.
+    prove share.period + future <= usual.deadline - start
     prove later.demand(task, horizon)
       <= later.jobs[task].left * load.regime.whole + share.worst_rate * future
-    prove later.jobs[task].left * load.regime.whole
-      == load.jobs[task].left * load.regime.whole + extra * share.period
     prove extra * (share.period + future) <= extra * (usual.deadline - start)
   } else {
     prove later.demand(task, horizon) <= share.worst_rate * future
     prove load.demand(task, usual) >= share.rate * future
-    prove extra * future <= extra * (usual.deadline - start)
   }
 }
 
@@ -310,11 +276,6 @@ proof fn switch_adds_to_all(
 proof fn extra_fits(whole: Int, top: Int, bottom: Int, extra: Int, length: Int) {
   require whole > 0, 0 < top <= bottom, length >= 0, extra * bottom <= whole * (bottom - top)
   claim extra * length <= whole * (length - length * top / bottom)
-
-  spec rest = length - length * top / bottom
-  prove extra * bottom * length <= whole * (bottom - top) * length
-  prove (bottom - top) * length <= bottom * rest
-  prove bottom * (extra * length) <= bottom * (whole * rest)
 }
 
 proof fn switch_leaves_room(load: Workload, later: Workload, task: Int, horizon: Horizon) {
@@ -323,7 +284,6 @@ proof fn switch_leaves_room(load: Workload, later: Workload, task: Int, horizon:
 
   spec regime = load.regime
   spec count = load.jobs.size
-  prove later.is_ready_by(task, horizon.due) and horizon.deadline <= horizon.due
   spec oldest = later.oldest(task, horizon.due, count)
   spec share = regime.shares[oldest]
   spec start = load.released(oldest)
@@ -334,7 +294,6 @@ proof fn switch_leaves_room(load: Workload, later: Workload, task: Int, horizon:
     and share.period <= length
     and start == later.released(oldest)
   prove share.window * regime.bottom <= length * regime.top
-  prove load.is_within(oldest, usual)
   room_for(load, oldest, usual)
   switch_adds_to_all(load, later, start, horizon, usual, count)
   extra_fits(regime.whole, regime.top, regime.bottom, regime.extra_rate(count), length)
