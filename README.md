@@ -65,24 +65,44 @@ fn main() {
 | `advance(ticks, log)` | Time has passed, and the running job, if any, isn't done. |
 | `finish(ticks, log)` | Time has passed, and the running job is done. |
 
-Passing more ticks than the budget, finishing when nothing is running, or naming a task that isn't in the plan is a mistake of the caller's, and panics. A job that reaches the most that its task declared and isn't done is cut off.
+Passing more ticks than the budget, finishing when nothing is running, naming a task that isn't in the plan, or idling past tick 2^63 − 1 is a mistake of the caller's, and panics. A job that reaches the most that its task declared and isn't done is cut off.
 
 ## Which sets are accepted
 A load is a sum of cost / period. Let R be the routine load, U the usual vital load and P the pessimistic one. A vital task's virtual deadline is its period times x = U / (1 − R), rounded down to a tick. A set is accepted if R + U ≤ 1 and xR + P ≤ 1, in fractions of any size. That test is sufficient but not necessary, so a set that it rejects might still have worked.
 
 ## What's proved
-- A set is accepted exactly when it meets those two conditions, with no rounding. So its vital tasks fit at their pessimistic costs, and a set that fits with no shedding is never rejected.
+These hold for any number of tasks, and any pattern of releases and costs.
+
+**Deadlines**
+- In an accepted set, no vital job is still pending at its real deadline. It ends only when you finish it, or when it has used all of its pessimistic cost. So one that stays within that cost is done in time.
+- A routine job ends by its deadline too, unless an overrun sheds it.
+- The proof includes rounding virtual deadlines down to a tick, and doesn't assume the published theorem for EDF-VD. core/workload.stet has the argument.
+- The kernel doesn't panic if you keep to the rules for its calls, and your `log` doesn't. So its own checks for a late job never fail.
+
+**Acceptance**
+- A set is accepted exactly when it meets the two conditions above, with no rounding. So its vital tasks fit at their pessimistic costs, and a set that fits with no shedding is never rejected.
 - Each virtual deadline is the one given above, and lies between the task's usual cost and its period.
-- Shedding starts exactly when the running job is vital, has used its usual cost, isn't done and has some pessimistic cost left. It stops exactly when the vital queue empties. That the kernel keeps the plan's costs, counts each job's ticks, and has the right jobs in order in its queues is only tested.
-- A job is reported as shed only during an overrun, and the report names that overrun. A job is shed on release exactly when it's routine and comes during one.
+
+**Which job runs**
+- It's the pending job with the earliest virtual deadline, or during an overrun the vital job with the earliest real one. A tie goes to the task that was listed first. There's none only if no job is pending.
+- The kernel keeps the plan's costs and periods, and counts ticks against the running job alone.
+- A release is refused exactly when it's within a period of the task's last one, or after tick 2^62 − 1.
+
+**Shedding**
+- Shedding starts exactly when the running job is vital, has used its usual cost, isn't done and has some pessimistic cost left. It stops exactly when the last pending vital job ends.
+- The jobs that are shed are exactly the routine ones that were pending at the switch, or were released before the idle moment. Each is reported once, with the overrun that caused it.
+- No job leaves the kernel, and shedding never starts or stops, without an event. Each event has the right tick and job, and the number of suspended jobs is exact.
 - The switch changes neither queue, and no job but the one that overran. Once a kernel is made, only your `log` can allocate.
 
-## What's tested, or checked as it runs
-- **That jobs meet their deadlines isn't proved here.** It rests on the published theorem for EDF-VD. The kernel checks each job as it ends, and panics if it's late.
-- For 4,107 full sets of two or three small tasks, the tests try every pattern of releases and costs. No job is late, the processor is never idle while it sheds, and each shed job is logged once.
-- On random sets of up to eight tasks, the kernel and the simulation give the same events as a plain model. A script runs a full set of 5,000 tasks.
-- That the switch takes constant time isn't proved. A script times it with 4 tasks and with 200,000, and fails if it loops over them.
-- The log's wording, the tallies, and the loads and factor that a plan shows are only tested.
+**Where the proofs stop.** They're about `Plan` and `Kernel`, and the ticks that you report. The kernel's own work counts as taking no time, so on a real processor, add it to the costs. The claims about events are on the one-line function that calls your `log`.
+
+## What's only tested
+- **That the switch takes constant time.** A script times it with 4 tasks and with 200,000, and fails if it loops over them. It wouldn't notice a cost as small as O(log n).
+- That `simulate` and `simulate_into` release each task once a period, and give each job the cost that you asked for. They run the proved kernel.
+- That events reach your `log`, the order of those at one tick, and the jobs' numbers.
+- The log's wording, the tallies, and the loads and factor that a plan shows.
+
+For 4,107 full sets of two or three small tasks, the tests try every pattern of releases and costs, and check the rules from the events alone. On random sets of up to eight tasks, the kernel and the simulation give the same events as a plain model. A script runs a full set of 5,000 tasks.
 
 ## Speed
 Releasing or ending a job takes O(log n) for n tasks. The jobs that a switch suspends are reported at the idle moment, for O(log n) each. These times are from bench/main.stet on one core, with periods that share few factors. Each switch is timed in a separate kernel, so the larger sets' times include cache misses.

@@ -152,8 +152,7 @@ fn shortening_factor(loads: Loads) -> Fraction {
   Fraction(loads.usual, loads.whole.sub(loads.routine))
 }
 
-// Rounding down to a whole tick is safe. It adds less than one tick to the work that can fall due
-// in any stretch of time, and since work comes in whole ticks, that adds nothing.
+// workload.stet proves that it's safe to round down to a whole tick.
 fn virtual_deadline(task: Task, factor: Fraction) -> Span {
   claim if task.is_vital {
     result == task.period * factor.numerator.value() / factor.denominator.value()
