@@ -28,6 +28,18 @@ test "a routine job that's released at the idle moment runs" {
   expect report.tallies[0] == Tally { finished: 1, shed: 1, slowest_response: 1 }
 }
 
+// flame is done at tick 4, and the job of spare that's behind it has nothing to do.
+test "a vital job that costs nothing doesn't put off the idle moment" {
+  plan = Plan([
+    Task.routine("tally", period: 4, cost: 1),
+    Task.vital("flame", period: 8, usual: 1, pessimistic: 4),
+    Task.vital("spare", period: 40, usual: 1, pessimistic: 1),
+  ])
+
+  report = simulate(plan, 8, job => [1, 4, 0][job.task])
+  expect report.tallies[0] == Tally { finished: 1, shed: 1, slowest_response: 1 }
+}
+
 test "a job may cost nothing, or never end" {
   report = simulate(two_tasks(), 90, job => if job.task == 0 { max_ticks } else { 0 })
   expect report.tallies == [Tally { cut_off: 10 }, Tally { finished: 9 }]
