@@ -15,6 +15,12 @@ test "acceptance and virtual deadlines agree with the model" (seed: u64) {
   }
 }
 
+fn finish_empty_jobs(edit kernel: Kernel, costs: [Int], edit events: List<Event>) {
+  while kernel.running() is some(turn) and costs[turn.job.task] == 0 {
+    kernel.finish(0, event => events.push(event))
+  }
+}
+
 test "the kernel agrees with the model, when jobs are released at any time" (seed: u64) {
   var rng = random.new(seed)
   tasks = sets.tight_set(edit rng)
@@ -33,6 +39,7 @@ test "the kernel agrees with the model, when jobs are released at any time" (see
       kernel.release(at, event => events.push(event))
     }
 
+    finish_empty_jobs(edit kernel, costs, edit events)
     running = kernel.running()?.job
     expect plain.tick() == running.map(job => Int(job.task))
     if running is some(job) and job.ticks_used + 1 == costs[job.task] {
@@ -40,6 +47,8 @@ test "the kernel agrees with the model, when jobs are released at any time" (see
     } else {
       kernel.advance(1, event => events.push(event))
     }
+
+    finish_empty_jobs(edit kernel, costs, edit events)
   }
 
   expect events == plain.events

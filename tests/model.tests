@@ -57,9 +57,25 @@ pub fn Model.is_idle(self) -> Bool { @pending.is_empty() }
 
 // Runs one tick, and returns the task that got it.
 pub fn Model.tick(edit self) -> Int? {
+  @finish_empty_jobs()
   @now += 1
-  at = try @pending.find_min_by(each_job => @rank(each_job.job))
+  at = try @first()
+  task = @pending[at].job.task
   @pending[at].job.ticks_used += 1
+  @settle(at)
+  @finish_empty_jobs()
+  task
+}
+
+fn Model.first(self) -> Int? { @pending.find_min_by(each_job => @rank(each_job.job)) }
+
+// A job that costs nothing is done as soon as its turn comes.
+fn Model.finish_empty_jobs(edit self) {
+  while @first() is some(at) and @pending[at].cost == 0 { @settle(at) }
+}
+
+// Works out what follows from the time that a pending job has had.
+fn Model.settle(edit self, at: Int) {
   Pending { job, cost } = @pending[at]
   task = @tasks[job.task]
   if job.ticks_used == cost or job.ticks_used == task.pessimistic_cost {
@@ -84,8 +100,6 @@ pub fn Model.tick(edit self) -> Int? {
     @overrun = none
     @events.push(Event { at: @now, job, what: :resumed(cause) })
   }
-
-  job.task
 }
 
 fn Model.vital_count(self) -> Int {

@@ -38,12 +38,13 @@ pub fn one_tick_more(task: Task) -> Task {
   Task.vital(task.name, task.period, task.usual_cost, task.pessimistic_cost + 1)
 }
 
-// Half of the jobs take exactly their usual cost, and a few take more than they declared.
+// Half of the jobs take exactly their usual cost. A few take more than they declared, or nothing.
 pub fn random_cost(edit rng: Rng, task: Task) -> Int {
-  match rng.below(8) {
+  match rng.below(10) {
     0 => task.pessimistic_cost
     1 => task.pessimistic_cost + 1
     2 | 3 => 1 + rng.below(task.pessimistic_cost)
+    4 => 0
     else => task.usual_cost
   }
 }
