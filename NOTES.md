@@ -14,10 +14,10 @@
 6. No job vanishes: each one that's shed is in the log, with the overrun that caused it.
 
 ## Other rules
-- Periods and declared costs are from 1 to 2^62 − 1 ticks, and no job is released after that tick. A job's real cost may be 0.
+- Periods and declared costs are from 1 to 2^62 − 1 ticks, and no job is released after that tick. A job's real cost may be 0, and then it's done as soon as its turn comes.
 - A job that takes exactly its usual cost hasn't overrun.
 - A routine job that passes its cost is cut off, and nothing is shed. The same goes for a vital job whose two costs are equal.
-- The idle moment is when the last pending vital job ends. A job that's released at that very tick comes after it, so a routine one runs.
+- The idle moment is when the last pending vital job ends. In a simulation, a job that's released at that very tick comes after it, so a routine one runs. If you drive a kernel yourself, the order of your calls decides.
 - Only the overrun that starts the shedding is logged. Another before the idle moment changes nothing.
 - Suspended jobs are logged as shed at the idle moment, so they may come after jobs that were shed on release.
 - Of two jobs that are due at the same tick, the one whose task was listed first runs, even if the other has started.

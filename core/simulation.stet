@@ -15,7 +15,8 @@ pub fn run(plan: Plan, until: Ticks, cost_of: fn(Job) -> Ticks, log: fn(Event)) 
   for task in 0..count { releases.put(task, 0) }
 
   while releases.first() is some(next) {
-    run_jobs(edit kernel, costs, next.time, log)
+    // No job runs between the releases of one tick.
+    if kernel.now < next.time { run_jobs(edit kernel, costs, next.time, log) }
     if kernel.now < next.time { kernel.advance(next.time - kernel.now, log) }
 
     job = kernel.release(next.task, log) catch _ { panic("a periodic release is never refused") }
@@ -30,10 +31,13 @@ pub fn run(plan: Plan, until: Ticks, cost_of: fn(Job) -> Ticks, log: fn(Event)) 
   run_jobs(edit kernel, costs, Int.max_value(), log)
 }
 
-// Runs jobs until the tick `stop`, or until there are none.
+// Runs jobs until there are none, or the next one needs time after the tick `stop`. So all that can
+// end at that tick does, and an idle moment there comes before its releases.
 fn run_jobs(edit kernel: Kernel, costs: [Int], stop: Int, log: fn(Event)) {
-  while kernel.now < stop and kernel.running() is some(turn) {
+  while kernel.running() is some(turn) {
     needed = costs[turn.job.task] - turn.job.ticks_used
+    if needed > 0 and kernel.now == stop { return }
+
     allowed = min(turn.budget, stop - kernel.now)
     if needed <= allowed { kernel.finish(needed, log) } else { kernel.advance(allowed, log) }
   }
