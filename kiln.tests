@@ -56,3 +56,7 @@ test "the longest periods run for the longest time" {
   report = simulate(plan, max_ticks, _ => period)
   expect report.tallies == [Tally { finished: 2, slowest_response: period }]
 }
+
+test "two plans that are half full have equal loads" {
+  expect Plan([Task.routine("a", 2, 1)]).usual_load == Plan([Task.routine("a", 4, 2)]).usual_load
+}
