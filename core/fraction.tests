@@ -23,3 +23,9 @@ test percent {
   1, 1                         => "100.00%"
   1_000_000_001, 1_000_000_000 => "100.01%"
 }
+
+test "fractions are equal exactly when they read the same" {
+  a = fraction(each(0..=6), each(1..=6))
+  b = fraction(each(0..=6), each(1..=6))
+  expect (a == b) == ("{a}" == "{b}")
+}
