@@ -70,6 +70,8 @@ Passing more ticks than the budget, finishing when nothing is running, naming a 
 ## Which sets are accepted
 A load is a sum of cost / period. Let R be the routine load, U the usual vital load and P the pessimistic one. A vital task's virtual deadline is its period times x = U / (1 − R), rounded down to a tick. A set is accepted if R + U ≤ 1 and xR + P ≤ 1, in fractions of any size. That test is sufficient but not necessary, so a set that it rejects might still have worked.
 
+A plan has x as `factor`, R + U as `usual_load` and xR + P as `overrun_load`. Each is a `Fraction`, which you can print, compare with `==`, or take apart with `lowest_terms()`.
+
 ## What's proved
 These hold for any number of tasks, and any pattern of releases and costs.
 

@@ -3,8 +3,8 @@
 import big { Integer }
 
 // A fraction isn't kept in lowest terms, since reducing it costs more than the whole acceptance
-// test does. Its text is.
-pub type Fraction { pub readonly numerator: Integer, pub readonly denominator: Integer }
+// test does. Callers only see its value.
+pub type Fraction { internal readonly numerator: Integer, internal readonly denominator: Integer }
   claim @numerator.value() >= 0 and @denominator.value() > 0
 
 internal fn Fraction.new(take numerator: Integer, take denominator: Integer) -> Fraction {
@@ -29,10 +29,22 @@ pub fn Fraction.percent(self) -> Text {
   "{hundredths.first_bytes(hundredths.size - 2)}.{hundredths.last_bytes(2)}%"
 }
 
+// Returns the numerator and the denominator, with no common factor.
+pub fn Fraction.lowest_terms(self) -> (Integer, Integer) {
+  common = @numerator.magnitude.gcd(@denominator.magnitude).to_integer()
+  (floor_div(@numerator, common), floor_div(@denominator, common))
+}
+
+pub Fraction is Equal {
+  fn equals(self, other: Self) -> Bool {
+    @numerator.mul(other.denominator) == other.numerator.mul(@denominator)
+  }
+}
+
 pub Fraction is Shown {
   fn text(self) -> Text {
-    common = @numerator.magnitude.gcd(@denominator.magnitude).to_integer()
-    "{floor_div(@numerator, common)}/{floor_div(@denominator, common)}"
+    (numerator, denominator) = @lowest_terms()
+    "{numerator}/{denominator}"
   }
 }
 
