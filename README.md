@@ -88,7 +88,8 @@ These hold for any number of tasks, and any pattern of releases and costs.
 **Which job runs**
 - It's the pending job with the earliest virtual deadline, or during an overrun the vital job with the earliest real one. A tie goes to the task that was listed first. There's none only if no job is pending.
 - The kernel keeps the plan's costs and periods, and counts ticks against the running job alone.
-- A release is refused exactly when it's within a period of the task's last one, or after tick 2^62 − 1.
+- A release is refused exactly when it's within a period of the task's last one, or after tick 2^62 − 1. A refusal changes nothing and logs nothing, and `too_soon` has the tick at which that period ends.
+- A task's jobs are numbered 0, 1, 2 and so on.
 
 **Shedding**
 - Shedding starts exactly when the running job is vital, has used its usual cost, isn't done and has some pessimistic cost left. It stops exactly when the last pending vital job ends.
@@ -101,7 +102,7 @@ These hold for any number of tasks, and any pattern of releases and costs.
 ## What's only tested
 - **That the switch takes constant time.** A script times it with 4 tasks and with 200,000, and fails if it loops over them. It wouldn't notice a cost as small as O(log n).
 - That `simulate` and `simulate_into` release each task once a period, and give each job the cost that you asked for. They run the proved kernel.
-- That events reach your `log`, the order of those at one tick, and the jobs' numbers.
+- That events reach your `log`, and the order of those at one tick.
 - The log's wording, the tallies, and the loads and factor that a plan shows.
 
 For 4,107 full sets of two or three small tasks, the tests try every pattern of releases and costs, and check the rules from the events alone. On random sets of up to eight tasks, the kernel and the simulation give the same events as a plain model. A script runs a full set of 5,000 tasks.

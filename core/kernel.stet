@@ -67,9 +67,12 @@ pub type Kernel {
       and every at, slot in @slots { slot.declares_same((old @slots)[at]) }
   }
 
-  // Only a release moves the time of a task's next one.
+  // Only a release moves the time or the number of a task's next one.
   claim every method except [release] {
-    every at, slot in old @slots { @slots.get(at)?.earliest_release == slot.earliest_release }
+    every at, slot in old @slots {
+      @slots.get(at)?.earliest_release == slot.earliest_release
+        and @slots.get(at)?.release_count == slot.release_count
+    }
   }
 
 // A task and its latest job. No job outlasts its period, so a task never has two that are pending.
@@ -108,6 +111,7 @@ pub fn Kernel.new(plan: Plan) -> Kernel {
     slot.is_for(plan.tasks[at])
       and slot.virtual_deadline == plan.virtual_deadlines[at]
       and slot.earliest_release == 0
+      and slot.release_count == 0
       and not result.is_pending(at)
   }
 
@@ -165,7 +169,7 @@ pub fn Kernel.running(self) -> Turn? {
 // Releases a task's next job now, and returns it. If that fails, nothing changes.
 pub fn Kernel.release(edit self, task: Size, log: fn(Event)) -> ignorable Job fails ReleaseError {
   require task < @slots.size
-  claim if fails { self == old self }
+  claim if fails { self == old self and report never called }
   claim @overrun == old @overrun
 
   // A job is shed on release exactly when it's routine and an overrun is in force.
@@ -181,12 +185,24 @@ pub fn Kernel.release(edit self, task: Size, log: fn(Event)) -> ignorable Job fa
 
   // A task's jobs are at least a period apart, and each is due a period after its release.
   claim fails == (old @now < (old @slots)[task].earliest_release or old @now > max_ticks)
+  claim if old @now < (old @slots)[task].earliest_release {
+    fails :too_soon(earliest) and earliest == (old @slots)[task].earliest_release
+  } else {
+    succeeds or fails :clock_ran_out
+  }
+
   claim if succeeds {
     result.task == task
       and result.released == @now
       and result.deadline == @now + @slots[task].period
       and result.ticks_used == 0
       and @slots[task].earliest_release == result.deadline
+  }
+
+  // A task's jobs are numbered in order, whether or not they're shed.
+  claim if succeeds {
+    result.number == (old @slots)[task].release_count
+      and @slots[task].release_count == result.number + 1
   }
 
   claim every at, slot in old @slots { at == task or @slots.get(at) == slot }

@@ -101,6 +101,15 @@ test "a job can't be released within a period of the last, but may come later" {
   expect bench.kernel.running()?.job.deadline == 12
 }
 
+test "a job that's shed on release still starts a period, and a refusal logs nothing" {
+  var bench = Bench()
+  bench.release([flame])
+  bench.advance(4)
+  bench.release([tally])
+  expect bench.release([tally]) fails :too_soon(9)
+  expect bench.lines == ["4 flame#0 suspended 0 after 4", "4 tally#0 shed for 4 after 0"]
+}
+
 test "the longest job can be released at the last tick, and no job after that" {
   var kernel = Kernel(Plan([Task.routine("a", max_ticks, max_ticks)]))
   kernel.advance(max_ticks, _ => {})

@@ -3,6 +3,9 @@ test "a routine task's one cost is both of its budgets" {
   expect not task.is_vital and task.usual_cost == 3 and task.pessimistic_cost == 3
 }
 
+// The claims and the other tests all take this limit from the code.
+expect max_ticks == 4_611_686_018_427_387_903
+
 test "a number that's out of range is refused" {
   bad = each(Int.min_value(), -1, 0, max_ticks + 1, Int.max_value())
   expect Task.routine("a", bad, 1) fails InvalidTask { flaw: :period_out_of_range, .. }
