@@ -79,7 +79,7 @@ These hold for any number of tasks, and any pattern of releases and costs.
 - In an accepted set, no vital job is still pending at its real deadline. It ends only when you finish it, or when it has used all of its pessimistic cost. So one that stays within that cost is done in time.
 - A routine job ends by its deadline too, unless an overrun sheds it.
 - The proof includes rounding virtual deadlines down to a tick, and doesn't assume the published theorem for EDF-VD. core/workload.stet has the argument.
-- Once it's made, a kernel doesn't panic if you keep to the rules for its calls, and your `log` doesn't. So its own checks for a late job never fail.
+- Once it's made, a kernel doesn't panic or hang if you keep to the rules for its calls, and your `log` doesn't. So its own checks for a late job never fail.
 
 **Acceptance**
 - A set is accepted exactly when it meets the two conditions above, with no rounding. So its vital tasks fit at their pessimistic costs, and a set that fits with no shedding is never rejected.

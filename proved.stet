@@ -4,11 +4,12 @@
 import ./core/kernel { Kernel }
 import ./core/task { Ticks }
 
-// A kernel that has been made never touches the heap, unless its caller's log does. The claims are
-// here, and not on its methods, so that a caller's log is free to.
+// A kernel that has been made never touches the heap or hangs, unless its caller's log does. The
+// claims are here, and not on its methods, so that a caller's log is free to.
 pub fn make_every_call(edit kernel: Kernel, task: Size, ticks: Ticks) {
   claim never allocates
   claim never frees
+  claim terminates
 
   kernel.release(task, _ => {})
   kernel.advance(ticks, _ => {})

@@ -378,6 +378,7 @@ fn Kernel.retire(edit self, turn: Turn, ticks: Ticks, is_done: Bool, log: fn(Eve
 
 // Empties the usual queue. Its vital jobs have all ended since the switch.
 fn shed_suspended(edit queue: Queue, slots: [Slot], now: Int, cause: Overrun, log: fn(Event)) {
+  proved require queue.places() == slots.size
   proved require every at, slot in slots { slot.job.task == at }
   claim queue.places() == (old queue).places()
   claim every task in 0..queue.places() { queue.time_of(task) is none }
@@ -386,6 +387,7 @@ fn shed_suspended(edit queue: Queue, slots: [Slot], now: Int, cause: Overrun, lo
   }
 
   while queue.first() is some(first) {
+    decreases queued_jobs(queue)
     invariant queue.places() == (old queue).places()
     invariant every task in 0..queue.places() {
       queue.time_of(task) is none or queue.time_of(task) == (old queue).time_of(task)
@@ -401,7 +403,9 @@ fn shed_suspended(edit queue: Queue, slots: [Slot], now: Int, cause: Overrun, lo
       if event.what is :shed(_) { queue.time_of(event.job.task) is none }
     }
 
+    spec fuller = queue
     queue.remove(first.task)
+    proof removal_shortens(fuller, queue, first.task)
     slot = slots[first.task]
     if not slot.is_vital {
       report(Event { at: now, job: slot.job, what: :shed(cause) }, log)

@@ -15,6 +15,12 @@ spec fn Kernel.pending(self, task: Int) -> Job? {
   if @is_pending(task) { @slots[task].job } else { none }
 }
 
+spec fn queued_jobs(queue: Queue) -> Int {
+  claim result >= 0
+
+  range_list(0, queue.places()).count(task => queue.time_of(task) is not none)
+}
+
 // How many routine jobs are in a queue.
 spec fn routine_jobs(slots: [Slot], queue: Queue) -> Int {
   opaque

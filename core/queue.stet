@@ -83,6 +83,7 @@ internal fn Queue.put(edit self, task: Size, time: Int) {
 }
 
 internal fn Queue.remove(edit self, task: Size) {
+  proved require task < @places()
   claim @places() == (old self).places() and @time_of(task) is none
   claim every other in 0..@places() {
     other == task or @time_of(other) == (old self).time_of(other)
