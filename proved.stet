@@ -1,7 +1,8 @@
 // This file is only here for its claims. It has no "pub module" line, so the package's users can't
 // import it.
 
-import ./core/kernel { Kernel }
+import ./core/event { Event }
+import ./core/kernel { Kernel, report }
 import ./core/task { Ticks }
 
 // A kernel that has been made never touches the heap or hangs, unless its caller's log does. The
@@ -37,4 +38,14 @@ pub fn finish_within_budget(edit kernel: Kernel, ticks: Ticks) {
   claim never panics
 
   kernel.finish(ticks, _ => {})
+}
+
+// The kernel's claims are about its calls of `report`, which passes each event on, once and as it
+// is.
+pub fn hear(event: Event) -> List<Event> {
+  claim result == [event]
+
+  var heard = List<Event>()
+  report(event, each_event => heard.push(each_event))
+  heard
 }

@@ -414,4 +414,4 @@ fn shed_suspended(edit queue: Queue, slots: [Slot], now: Int, cause: Overrun, lo
 }
 
 // Every event goes through here, since a claim can't name the calls of a closure.
-fn report(event: Event, log: fn(Event)) { log(event) }
+pub fn report(event: Event, log: fn(Event)) { log(event) }
