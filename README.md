@@ -84,6 +84,8 @@ These hold for any number of tasks, and any pattern of releases and costs.
 **Acceptance**
 - A set is accepted exactly when it meets the two conditions above, with no rounding. So its vital tasks fit at their pessimistic costs, and a set that fits with no shedding is never rejected.
 - Each virtual deadline is the one given above, and lies between the task's usual cost and its period.
+- A plan's factor and loads are the exact ones, and a rejection names the first condition that fails, with its exact load.
+- Making a plan or a kernel doesn't panic, unless memory or the stack runs out, and making a plan always ends.
 
 **Which job runs**
 - It's the pending job with the earliest virtual deadline, or during an overrun the vital job with the earliest real one. A tie goes to the task that was listed first. There's none only if no job is pending.
@@ -103,7 +105,7 @@ These hold for any number of tasks, and any pattern of releases and costs.
 - **That the switch takes constant time.** A script times it with 4 tasks and with 200,000, and fails if it loops over them. It wouldn't notice a cost as small as O(log n).
 - That `simulate` and `simulate_into` release each task once a period, and give each job the cost that you asked for. They run the proved kernel.
 - That the kernel gives your `log` to `report` and calls it in no other way, and the order of the events at one tick.
-- The log's wording, the tallies, and the loads and factor that a plan shows.
+- The log's wording, the tallies, and how a fraction is printed, reduced and compared.
 
 For 4,107 full sets of two or three small tasks, the tests try every pattern of releases and costs, and check the rules from the events alone. On random sets of up to eight tasks, the kernel and the simulation give the same events as a plain model. A script runs a full set of 5,000 tasks.
 

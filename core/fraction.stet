@@ -15,6 +15,11 @@ internal fn Fraction.new(take numerator: Integer, take denominator: Integer) -> 
 
 internal fn Fraction.is_over_one(self) -> Bool { @numerator.compare(@denominator) > 0 }
 
+// Whether this is top / bottom.
+internal spec fn Fraction.is_ratio(self, top: Int, bottom: Int) -> Bool {
+  bottom > 0 and @numerator.value() * bottom == top * @denominator.value()
+}
+
 // Returns this fraction of n, rounded down.
 pub fn Fraction.floor_of(self, n: Int) -> Integer {
   claim result.value() * @denominator.value() <= @numerator.value() * n

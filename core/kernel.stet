@@ -106,6 +106,7 @@ pub ReleaseError is Shown {
 
 // Starts idle, at tick 0. This is the only call that allocates.
 pub fn Kernel.new(plan: Plan) -> Kernel {
+  claim never panics
   claim result.now == 0 and result.overrun is none and result.slots.size == plan.tasks.size
   claim every at, slot in result.slots {
     slot.is_for(plan.tasks[at])

@@ -53,6 +53,8 @@ pub fn Plan.new(tasks: [Task]) -> Plan fails Overload {
   spec u = usual_work(tasks, whole)
   spec p = pessimistic_work(tasks, whole)
 
+  claim never panics except ["deep recursion"]
+  claim terminates
   claim is_common_period(whole, tasks)
   claim succeeds == (r + u <= whole and u * r + p * (whole - r) <= whole * (whole - r))
   claim if succeeds { result.tasks == tasks }
@@ -61,6 +63,21 @@ pub fn Plan.new(tasks: [Task]) -> Plan fails Overload {
       result.virtual_deadlines[at]
         == if task.is_vital { task.period * u / (whole - r) } else { task.period }
     }
+  }
+
+  // The numbers that a caller sees, in a plan or in a rejection, are the ones that decided.
+  spec top = if u == 0 { 1 } else { u }
+  spec bottom = if u == 0 { 1 } else { whole - r }
+  claim if succeeds {
+    result.factor.is_ratio(top, bottom)
+      and result.usual_load.is_ratio(r + u, whole)
+      and result.overrun_load.is_ratio(top * r + bottom * p, bottom * whole)
+  }
+
+  claim if r + u > whole {
+    fails :usually(load) and load.is_ratio(r + u, whole)
+  } else {
+    succeeds or (fails :after_overrun(load) and load.is_ratio(top * r + bottom * p, bottom * whole))
   }
 
   // The vital tasks of an accepted set fit at their worst, and no deadline is put off.
@@ -88,16 +105,16 @@ pub fn Plan.new(tasks: [Task]) -> Plan fails Overload {
 
   if overrun_load.is_over_one() { fail Overload.after_overrun(overrun_load) }
 
-  virtual_deadlines = tasks.map(task => virtual_deadline(task, factor))
-  prove every at, task in tasks {
+  prove every task in tasks {
     if task.is_vital {
-      u > 0 and task.usual_cost <= virtual_deadlines[at] <= task.period
+      u > 0 and task.usual_cost <= task.period * u / (whole - r) <= task.period
     }
   } by {
     usual_work_includes(tasks, whole, task)
     shortened_period_has_room(task.period, task.usual_cost, whole, r, u)
   }
 
+  virtual_deadlines = tasks.map(task => virtual_deadline(task, factor))
   prove every task in tasks {
     if not task.is_vital { task.usual_cost <= task.period }
   } by {
@@ -154,11 +171,10 @@ fn shortening_factor(loads: Loads) -> Fraction {
 
 // workload.stet proves that it's safe to round down to a whole tick.
 fn virtual_deadline(task: Task, factor: Fraction) -> Span {
-  claim if task.is_vital {
-    result == task.period * factor.numerator.value() / factor.denominator.value()
-  } else {
-    result == task.period
-  }
+  spec shortened = task.period * factor.numerator.value() / factor.denominator.value()
+
+  proved require if task.is_vital { 1 <= shortened <= task.period }
+  claim result == if task.is_vital { shortened } else { task.period }
 
   if not task.is_vital { return task.period }
   factor.floor_of(task.period).to_int() else panic("the factor is at most 1")
