@@ -97,6 +97,7 @@ These hold for any number of tasks, and any pattern of releases and costs.
 - Shedding starts exactly when the running job is vital, has used its usual cost, isn't done and has some pessimistic cost left. It stops exactly when the last pending vital job ends.
 - The jobs that are shed are exactly the routine ones that were pending at the switch, or were released before the idle moment. Each is reported once, with the overrun that caused it.
 - No job leaves the kernel, and shedding never starts or stops, without an event. Each event has the right tick and job, and the number of suspended jobs is exact.
+- A `Report` counts each event for the right task, and keeps all but `finished` in its log.
 - The switch changes neither queue, and no job but the one that overran. Once a kernel is made, only your `log` can allocate.
 
 **Where the proofs stop.** They're about `Plan` and `Kernel`, and the ticks that you report. The kernel's own work counts as taking no time, so on a real processor, add it to the costs. The claims about events are on a one-line function, `report`, which is proved to pass each one to the log that it's given.
@@ -105,7 +106,7 @@ These hold for any number of tasks, and any pattern of releases and costs.
 - **That the switch takes constant time.** A script times it with 4 tasks and with 200,000, and fails if it loops over them. It wouldn't notice a cost as small as O(log n).
 - That `simulate` and `simulate_into` release each task once a period, and give each job the cost that you asked for. They run the proved kernel.
 - That the kernel gives your `log` to `report` and calls it in no other way, and the order of the events at one tick.
-- The log's wording, the tallies, and how a fraction is printed, reduced and compared.
+- The log's wording, and how a fraction is printed, reduced and compared.
 
 For 4,107 full sets of two or three small tasks, the tests try every pattern of releases and costs, and check the rules from the events alone. On random sets of up to eight tasks, the kernel and the simulation give the same events as a plain model. A script runs a full set of 5,000 tasks.
 

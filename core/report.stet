@@ -14,12 +14,32 @@ pub type Report {
 }
 
 pub fn Report.new(plan: Plan) -> Report {
+  claim result.log.is_empty() and result.tallies.size == plan.tasks.size
+  claim every tally in result.tallies { tally == Tally {} }
+
   Report { tallies: List.filled(plan.tasks.size, Tally {}) }
 }
 
 pub fn Report.record(edit self, event: Event) {
   require event.job.task < @tallies.size
   claim @log == if event.what is :finished { old @log } else { old @log + [event] }
+
+  // Each way that a job can end is counted once, and only for its own task.
+  claim @tallies.size == (old @tallies).size
+  claim every at, earlier in old @tallies {
+    later = @tallies[at]
+    is_own = at == event.job.task
+    response = if is_own and event.what is :finished {
+      event.at - event.job.released
+    } else {
+      earlier.slowest_response
+    }
+
+    later.finished == earlier.finished + Int(is_own and event.what is :finished)
+      and later.cut_off == earlier.cut_off + Int(is_own and event.what is :cut_off)
+      and later.shed == earlier.shed + Int(is_own and event.what is :shed(_))
+      and later.slowest_response == max(earlier.slowest_response, response)
+  }
 
   edit tally = @tallies[event.job.task]
   match event.what {
