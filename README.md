@@ -103,7 +103,7 @@ These hold for any number of tasks, and any pattern of releases and costs.
 **Where the proofs stop.** They're about `Plan` and `Kernel`, and the ticks that you report. The kernel's own work counts as taking no time, so on a real processor, add it to the costs. The claims about events are on a one-line function, `report`, which is proved to pass each one to the log that it's given.
 
 ## What's only tested
-- **That the switch takes constant time.** A script times it with 4 tasks and with 200,000, and fails if it loops over them. It wouldn't notice a cost as small as O(log n).
+- **That the switch takes constant time.** One script times it with 4 tasks and with 200,000. Another, which is skipped without valgrind, checks that it runs exactly as many instructions with 4,096 tasks as with 4.
 - That `simulate` and `simulate_into` release each task once a period, and give each job the cost that you asked for. They run the proved kernel.
 - That the kernel gives your `log` to `report` and calls it in no other way, and the order of the events at one tick.
 - The log's wording, and how a fraction is printed, reduced and compared.

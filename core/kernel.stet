@@ -317,7 +317,7 @@ fn Kernel.charge(edit self, turn: Turn, ticks: Ticks) -> Overrun? {
   }
 
   // This has to take constant time, so it has no loop, changes no queue and stays off the heap.
-  // test/switch_time.stet times it.
+  // The scripts in test/ time it and count its instructions.
   claim @usual_queue == old @usual_queue and @vital_queue == old @vital_queue
   claim every at, slot in old @slots { turn.job.task == at or @slots.get(at) == slot }
   claim never allocates
