@@ -104,11 +104,11 @@ These hold for any number of tasks, and any pattern of releases and costs.
 
 ## What's only tested
 - **That the switch takes constant time.** One script times it with 4 tasks and with 200,000. Another, which is skipped without valgrind, checks that it runs exactly as many instructions with 4,096 tasks as with 4.
-- That `simulate` and `simulate_into` release each task once a period, and give each job the cost that you asked for. They run the proved kernel.
+- That `simulate` and `simulate_into` release each task once a period, give each job the cost that you asked for, and end the jobs of a tick before its releases. They run the proved kernel.
 - That the kernel gives your `log` to `report` and calls it in no other way, and the order of the events at one tick.
 - The log's wording, and how a fraction is printed, reduced and compared.
 
-For 4,107 full sets of two or three small tasks, the tests try every pattern of releases and costs, and check the rules from the events alone. On random sets of up to eight tasks, the kernel and the simulation give the same events as a plain model. A script runs a full set of 5,000 tasks.
+For 4,107 full sets of two or three small tasks, the tests try every pattern of releases and costs, and check the rules from the events alone. On random sets of up to eight tasks, the kernel and the simulation give the same events as a plain model, and simulations run to the last tick of the clock. A script runs a full set of 5,000 tasks.
 
 ## Speed
 Releasing or ending a job takes O(log n) for n tasks. The jobs that a switch suspends are reported at the idle moment, for O(log n) each. These times are from bench/main.stet on one core, with periods that share few factors. Each switch is timed in a separate kernel, so the larger sets' times include cache misses.
