@@ -1,7 +1,7 @@
 # Notes
 
 ## Open questions about the spec
-- **Does a suspended job carry on after the idle moment?** Here it doesn't. It's shed, and its task resumes with the next job that it releases. The acceptance test leaves no room for a stale job, whose deadline may be close and whose work is all still to do.
+- **Does a suspended job carry on after the idle moment?** Here it doesn't. It's shed, and its task resumes with the next job that it releases. The acceptance test leaves no room for a stale job, whose deadline may be close and whose work is all still to do. Take a routine task with period 4 and cost 2, and then a vital one with period 3 and costs 1 and 2. That set is accepted, but if suspended jobs carried on and every vital job ran long, one would miss its deadline at tick 9.
 - **What happens to a vital job that passes its pessimistic cost?** Here it's cut off and logged, so that it can't make the other vital jobs late. A plant may prefer to let it run, or to trip the burner.
 - **Can a deadline be shorter than a period?** Here a job is always due one period after its release.
 
