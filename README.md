@@ -100,7 +100,7 @@ These hold for any number of tasks, and any pattern of releases and costs.
 - A `Report` counts each event for the right task, and keeps all but `finished` in its log.
 - The switch changes neither queue, and no job but the one that overran. Once a kernel is made, only your `log` can allocate.
 
-**Where the proofs stop.** They're about `Plan` and `Kernel`, and the ticks that you report. The kernel's own work counts as taking no time, so on a real processor, add it to the costs. The claims about events are on a one-line function, `report`, which is proved to pass each one to the log that it's given.
+**Where the proofs stop.** They're about `Plan`, `Kernel` and `Report`, and the ticks that you report. The kernel's own work counts as taking no time, so on a real processor, add it to the costs. The claims about events are on a one-line function, `report`, which is proved to pass each one to the log that it's given.
 
 ## What's only tested
 - **That the switch takes constant time.** One script times it with 4 tasks and with 200,000. Another, which is skipped without valgrind, checks that it runs exactly as many instructions with 4,096 tasks as with 4.
