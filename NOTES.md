@@ -1,17 +1,17 @@
 # Notes
 
 ## Open questions about the spec
-- **Does a suspended job carry on after the idle moment?** Here it doesn't. It's shed, and its task resumes with the next job that it releases. The acceptance test leaves no room for a stale job, whose deadline may be close and whose work is all still to do. Take a routine task with period 4 and cost 2, and then a vital one with period 3 and costs 1 and 2. That set is accepted, but if suspended jobs carried on and every vital job ran long, one would miss its deadline at tick 9.
-- **What happens to a vital job that passes its pessimistic cost?** Here it's cut off and logged, so that it can't make the other vital jobs late. A plant may prefer to let it run, or to trip the burner.
-- **Can a deadline be shorter than a period?** Here a job is always due one period after its release.
+None.
 
 ## Rules that must always hold
 1. In an accepted set, a vital job that stays within its pessimistic cost is done by its real deadline, whatever the other jobs do.
 2. Routine work is shed only after a vital job has overrun its usual cost. Until then it meets its deadlines too.
 3. Routine work resumes at the next idle moment.
 4. A set is accepted or rejected by exact fractions. No rounding lets in a set that's too heavy, or keeps out one that just fits.
-5. The switch takes the same time however many tasks and jobs there are.
+5. The switch takes the same time however many tasks and jobs there are, counting those put aside.
 6. No job vanishes: each one that's shed is in the log, with the overrun that caused it.
+7. Catching up costs nobody else anything: every job that isn't put aside runs at the same ticks, and ends the same way, as if no task were patient.
+8. A job put aside never runs past its deadline, and ends exactly once, in the log.
 
 ## Other rules
 - Periods and declared costs are from 1 to 2^62 − 1 ticks, and no job is released after that tick. A job's real cost may be 0, and then it's done as soon as its turn comes.
@@ -19,7 +19,13 @@
 - A routine job that passes its cost is cut off, and nothing is shed. The same goes for a vital job whose two costs are equal.
 - The idle moment is when the last pending vital job ends. In a simulation, a job that's released at that very tick comes after it, so a routine one runs. If you drive a kernel yourself, the order of your calls decides.
 - Only the overrun that starts the shedding is logged. Another before the idle moment changes nothing.
-- Suspended jobs are logged as shed at the idle moment, so they may come after jobs that were shed on release.
+- A suspended job that isn't patient is shed, and its task resumes with the next job that it releases.
+- Suspended jobs are logged as shed or put aside at the idle moment, by deadline and then by listing, so they may come after jobs that were released later.
 - Of two jobs that are due at the same tick, the one whose task was listed first runs, even if the other has started.
 - Vital deadlines are shortened even if the set would fit without that. With no vital tasks, the factor is 1.
 - Names are only for the log, and needn't differ.
+- A patient job is put aside where another would be shed, if its deadline is still ahead. It then runs only in spare time, until it catches up, is cut off or is shed.
+- A patient job that's still suspended when its task releases the next one hasn't been put aside. So it's shed at the idle moment, and not at that release.
+- Time is spare from the moment that the last other job ends. In a simulation, that comes before the releases of the same tick.
+- A job put aside gets no turn at its deadline. So if time is next spare just then, it's shed, even if its real cost is 0.
+- A job put aside that's shed after all names the overrun that put it aside, whatever has overrun since.
