@@ -12,10 +12,12 @@ pub type Span = Int where 1 <= it <= max_ticks
 pub type Task {
   pub readonly name: Text,
   pub readonly is_vital: Bool,
+  pub readonly is_patient: Bool = false,
   pub readonly period: Span,
   pub readonly usual_cost: Span,
   pub readonly pessimistic_cost: Span,
 } where usual_cost <= pessimistic_cost and (is_vital or usual_cost == pessimistic_cost)
+  claim not (@is_vital and @is_patient)
 
 pub data InvalidTask { name: Text, flaw: Flaw }
 pub type Flaw = period_out_of_range | cost_out_of_range | pessimistic_below_usual
@@ -44,15 +46,27 @@ pub fn Task.vital(name: Str, period: Int, usual: Int, pessimistic: Int) -> Task 
   Task { name, is_vital: true, period, usual_cost: usual, pessimistic_cost: pessimistic }
 }
 
-// Declares a task whose jobs may be shed when a vital job runs long.
-pub fn Task.routine(name: Str, period: Int, cost: Int) -> Task fails InvalidTask {
+// Declares a task whose jobs may be shed when a vital job runs long. A patient task's jobs are
+// put aside instead, and catch up if there's spare time before their deadlines.
+pub fn Task.routine(name: Str, period: Int, cost: Int, patient: Bool = false) -> Task
+    fails InvalidTask {
   claim succeeds == (1 <= period <= max_ticks and 1 <= cost <= max_ticks)
   claim if succeeds {
-    not result.is_vital and result.period == period and result.usual_cost == cost
+    not result.is_vital
+      and result.is_patient == patient
+      and result.period == period
+      and result.usual_cost == cost
   }
 
   if flaw_in(period, cost, cost) is some(flaw) { fail InvalidTask { name, flaw } }
-  Task { name, is_vital: false, period, usual_cost: cost, pessimistic_cost: cost }
+  Task {
+    name,
+    is_vital: false,
+    is_patient: patient,
+    period,
+    usual_cost: cost,
+    pessimistic_cost: cost,
+  }
 }
 
 fn flaw_in(period: Int, usual: Int, pessimistic: Int) -> Flaw? {

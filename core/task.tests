@@ -3,6 +3,12 @@ test "a routine task's one cost is both of its budgets" {
   expect not task.is_vital and task.usual_cost == 3 and task.pessimistic_cost == 3
 }
 
+test "only a routine task that asks to be is patient" {
+  expect Task.routine("tally", period: 10, cost: 3, patient: true).is_patient
+  expect not Task.routine("tally", period: 10, cost: 3).is_patient
+  expect not Task.vital("flame", period: 10, usual: 1, pessimistic: 3).is_patient
+}
+
 // The claims and the other tests all take this limit from the code.
 expect max_ticks == 4_611_686_018_427_387_903
 
