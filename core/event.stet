@@ -14,12 +14,16 @@ pub data Event { at: Int, job: Job, what: Happening }
 pub type Happening =
   // The job was done, by its deadline.
   | finished
+  // The job had been put aside, and was done in spare time, by its deadline.
+  | caught_up
   // The job was stopped, since it had used the most that its task declared and wasn't done.
   | cut_off
   // The job overran, and the kernel has switched to running only vital jobs.
   | overran(Overrun)
   // The routine job will never be done, because of this overrun.
   | shed(Overrun)
+  // The patient job would have been shed because of this overrun, and waits for spare time instead.
+  | put_aside(Overrun)
   // The last vital job has ended, so routine jobs run again. The event's job is that last one.
   | resumed(Overrun)
 
@@ -29,14 +33,19 @@ pub fn Event.explain(self, plan: Plan) -> Text {
   used = @job.ticks_used.with_noun("tick", "ticks")
   sentence = match @what {
     :finished => "{name} finished in {used}, with {@job.deadline - @at} to spare"
+    :caught_up => {
+      spare = (@job.deadline - @at).with_noun("tick", "ticks")
+      "{name} caught up, with {spare} to spare"
+    }
     :cut_off => "{name} was cut off: it wasn't done in {used}, the most that its task declared"
     :overran(overrun) => {
       waiting = overrun.suspended.with_noun("job", "jobs")
       "{name} overran its usual {used}, so routine work is suspended, with {waiting} waiting"
     }
-    :shed(cause) => {
-      state = if @job.released < cause.at { "after {used} of work" } else { "on release" }
-      "{name} was shed {state}, because {cause.job.name(plan)} overran at tick {cause.at}"
+    :shed(cause) | :put_aside(cause) => {
+      fate = if @what is :shed(_) { "shed" } else { "put aside" }
+      state = if @job.released < @at { "after {used} of work" } else { "on release" }
+      "{name} was {fate} {state}, because {cause.job.name(plan)} overran at tick {cause.at}"
     }
     :resumed(cause) => {
       pause = (@at - cause.at).with_noun("tick", "ticks")

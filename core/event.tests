@@ -20,6 +20,26 @@ test "a shed job's line says how far it got, and which overrun is to blame" {
     == "tick 45: tally #8 was shed on release, because flame #2 overran at tick 45"
 }
 
+test "a job that's put aside has a line like a shed one's" {
+  expect explained(47, tally(44, 1), :put_aside(overrun))
+    == "tick 47: tally #8 was put aside after 1 tick of work, because flame #2 overran at tick 45"
+
+  expect explained(46, tally(46, 0), :put_aside(overrun))
+    == "tick 46: tally #8 was put aside on release, because flame #2 overran at tick 45"
+}
+
+test "a job that was put aside on release and is shed later gives its work, even if there's none" {
+  expect explained(51, tally(46, 0), :shed(overrun))
+    == "tick 51: tally #8 was shed after 0 ticks of work, because flame #2 overran at tick 45"
+}
+
+test "a job that caught up says how long it had left" {
+  expect explained(50, tally(46, 2), :caught_up)
+    == "tick 50: tally #8 caught up, with 1 tick to spare"
+  expect explained(51, tally(46, 2), :caught_up)
+    == "tick 51: tally #8 caught up, with 0 ticks to spare"
+}
+
 test "the other events have lines too" {
   expect explained(45, flame, :finished)
     == "tick 45: flame #2 finished in 4 ticks, with 15 to spare"

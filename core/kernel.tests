@@ -22,9 +22,11 @@ fn line(event: Event) -> Text {
   name = ["flame", "tally", "trend"][event.job.task]
   what = match event.what {
     :finished => "finished"
+    :caught_up => "caught up"
     :cut_off => "cut off"
     :overran(overrun) => "suspended {overrun.suspended}"
     :shed(cause) => "shed for {cause.at}"
+    :put_aside(cause) => "put aside for {cause.at}"
     :resumed(cause) => "ended {cause.at}"
   }
 

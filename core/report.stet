@@ -4,7 +4,14 @@ import ./event { Event }
 import ./plan { Plan }
 
 // How one task's jobs ended. A response is the time from a job's release until it's finished.
-pub data Tally { finished: Int = 0, cut_off: Int = 0, shed: Int = 0, slowest_response: Int = 0 }
+// `caught_up` says how many of the finished jobs had been put aside.
+pub data Tally {
+  finished: Int = 0,
+  caught_up: Int = 0,
+  cut_off: Int = 0,
+  shed: Int = 0,
+  slowest_response: Int = 0,
+}
 
 pub type Report {
   // One for each task, in the plan's order.
@@ -29,13 +36,11 @@ pub fn Report.record(edit self, event: Event) {
   claim every at, earlier in old @tallies {
     later = @tallies[at]
     is_own = at == event.job.task
-    response = if is_own and event.what is :finished {
-      event.at - event.job.released
-    } else {
-      earlier.slowest_response
-    }
+    is_finished = is_own and event.what is :finished | :caught_up
+    response = if is_finished { event.at - event.job.released } else { earlier.slowest_response }
 
-    later.finished == earlier.finished + Int(is_own and event.what is :finished)
+    later.finished == earlier.finished + Int(is_finished)
+      and later.caught_up == earlier.caught_up + Int(is_own and event.what is :caught_up)
       and later.cut_off == earlier.cut_off + Int(is_own and event.what is :cut_off)
       and later.shed == earlier.shed + Int(is_own and event.what is :shed(_))
       and later.slowest_response == max(earlier.slowest_response, response)
@@ -43,14 +48,15 @@ pub fn Report.record(edit self, event: Event) {
 
   edit tally = @tallies[event.job.task]
   match event.what {
-    :finished => {
+    :finished | :caught_up => {
       tally.finished += 1
       tally.slowest_response = max(tally.slowest_response, event.at - event.job.released)
-      return
+      if event.what is :finished { return }
+      tally.caught_up += 1
     }
     :cut_off => tally.cut_off += 1
     :shed(_) => tally.shed += 1
-    :overran(_) | :resumed(_) => {}
+    :overran(_) | :put_aside(_) | :resumed(_) => {}
   }
 
   @log.push(event)

@@ -49,6 +49,7 @@ fn Onlooker.hear(edit self, tasks: [Task], event: Event) {
       expect @pending.all(other => other is none)
       @overrun_at = none
     }
+    :put_aside(_) | :caught_up => panic("no task here is patient")
   }
 }
 

@@ -1,0 +1,14 @@
+import ./event { Job, Overrun }
+import ./task { Task }
+
+test "catching up is tallied as finishing, being put aside isn't tallied, and both are logged" {
+  var report = Report(Plan([Task.routine("tally", 9, 4, patient: true)]))
+  job = Job { task: 0, number: 1, released: 9, deadline: 18, ticks_used: 4 }
+  put_aside = Event { at: 14, job, what: :put_aside(Overrun { at: 11, job, suspended: 1 }) }
+  caught_up = Event { at: 17, job, what: :caught_up }
+  report.record(put_aside)
+  expect report.tallies == [Tally {}]
+  report.record(caught_up)
+  expect report.tallies == [Tally { finished: 1, caught_up: 1, slowest_response: 8 }]
+  expect report.log == [put_aside, caught_up]
+}
