@@ -4,9 +4,13 @@
 // Each vital job is put in two queues when it's released, so when one overruns there's nothing to
 // sort or remove: the kernel just reads the other queue. The usual queue is then left as it was,
 // as the record of what was suspended, and is emptied at the next idle moment.
+//
+// A patient job that would be shed goes to the backlog instead. Its jobs only run when neither
+// queue has one to offer, so they can't hold up another job, and the switch needn't look at them.
 
 part kernel_terms, kernel_proofs
 
+import ./backlog { Aside, Backlog }
 import ./event { Event, Job, Overrun }
 import ./plan { Plan }
 import ./queue { Queue }
@@ -22,10 +26,11 @@ pub type Kernel {
   // Why routine work is being shed, or none if it isn't.
   pub readonly overrun: Overrun? = none,
   slots: List<Slot>,
-  // Every pending job, by its virtual deadline.
+  // Every pending job that hasn't been put aside, by its virtual deadline.
   usual_queue: Queue,
   // The pending vital jobs, by their real deadlines.
   vital_queue: Queue,
+  backlog: Backlog,
   // How many routine jobs are in the usual queue, so that the switch needn't count them.
   routine_count: Int = 0,
   // The plan's exact loads, which only proofs read.
@@ -45,6 +50,7 @@ pub type Kernel {
   // The queues, the count and the clock agree with the slots.
   claim @usual_queue.places() == max(@slots.size, 1)
   claim @vital_queue.places() == max(@slots.size, 1)
+  claim @backlog.places() == @slots.size
   claim if @slots.is_empty() {
     @usual_queue.time_of(0) is none and @vital_queue.time_of(0) is none
   }
@@ -78,6 +84,7 @@ pub type Kernel {
 // A task and its latest job. No job outlasts its period, so a task never has two that are pending.
 type Slot {
   is_vital: Bool,
+  is_patient: Bool,
   period: Span,
   virtual_deadline: Span,
   usual_cost: Span,
@@ -119,6 +126,7 @@ pub fn Kernel.new(plan: Plan) -> Kernel {
   count = plan.tasks.size
   slots = List.filled_by(count, at => Slot {
     is_vital: plan.tasks[at].is_vital,
+    is_patient: plan.tasks[at].is_patient,
     period: plan.tasks[at].period,
     virtual_deadline: plan.virtual_deadlines[at],
     usual_cost: plan.tasks[at].usual_cost,
@@ -132,6 +140,7 @@ pub fn Kernel.new(plan: Plan) -> Kernel {
     slots,
     usual_queue,
     vital_queue: Queue(count),
+    backlog: Backlog(count),
     regime: proof_only(plan.regime()),
   }
 
@@ -141,6 +150,14 @@ pub fn Kernel.new(plan: Plan) -> Kernel {
 
 // Returns the job that should be running now, or none if the processor is idle.
 pub fn Kernel.running(self) -> Turn? {
+  claim if result is some(turn) { turn.budget > 0 }
+  claim never allocates
+
+  @ready_turn() else @spare_turn()
+}
+
+// The job that should be running, unless time is spare.
+fn Kernel.ready_turn(self) -> Turn? {
   claim (result is none) == every task in 0..@slots.size { not @is_ready(task) }
   claim if result is some(turn) {
     task = turn.job.task
@@ -158,13 +175,18 @@ pub fn Kernel.running(self) -> Turn? {
   }
 
   claim if result is some(turn) { turn.budget > 0 }
-  claim never allocates
 
   is_shedding = @overrun is not none
   first = try if is_shedding { @vital_queue.first() } else { @usual_queue.first() }
   slot = @slots[first.task]
   limit = if is_shedding { slot.pessimistic_cost } else { slot.usual_cost }
   Turn { job: slot.job, budget: limit - slot.job.ticks_used }
+}
+
+// The job that should be running if time is spare.
+fn Kernel.spare_turn(self) -> Turn? {
+  job = try @backlog.first()?.job
+  Turn { job, budget: min(@slots[job.task].usual_cost - job.ticks_used, job.deadline - @now) }
 }
 
 // Releases a task's next job now, and returns it. If that fails, nothing changes.
@@ -227,9 +249,14 @@ pub fn Kernel.release(edit self, task: Size, log: fn(Event)) -> ignorable Job fa
   slot.release_count += 1
   slot.earliest_release = deadline
 
+  // The task's last job is due by now, so it's too late for that one to catch up.
+  if slot.is_patient and @backlog.remove(task) is some(aside) {
+    report(Event { at: @now, job: aside.job, what: :shed(aside.cause) }, log)
+  }
+
   // The slot's own job is left alone, as it may be a suspended one that's still to be reported.
   if not slot.is_vital and @overrun is some(cause) {
-    report(Event { at: @now, job, what: :shed(cause) }, log)
+    shed_or_put_aside(edit @backlog, job, slot.is_patient, @now, cause, log)
     proof count_changes_at(old @slots, old @usual_queue, @slots, @usual_queue, task)
     prove @workload() == (old self).workload()
     return job
@@ -269,9 +296,8 @@ pub fn Kernel.advance(edit self, ticks: Ticks, log: fn(Event)) {
 
   claim @has_reported_changes(old self)
 
-  turn = @running() else {
-    @now += ticks
-    proof idle_is_safe(@workload())
+  turn = @ready_turn() else {
+    @spend_spare_time(ticks, is_done: false, log)
     return
   }
 
@@ -300,8 +326,27 @@ pub fn Kernel.finish(edit self, ticks: Ticks, log: fn(Event)) {
 
   claim @has_reported_changes(old self)
 
-  turn = @running() else never
-  @retire(turn, ticks, is_done: true, log)
+  if @ready_turn() is some(turn) {
+    @retire(turn, ticks, is_done: true, log)
+  } else {
+    @spend_spare_time(ticks, is_done: true, log)
+  }
+}
+
+// Counts some ticks against the first job that's been put aside, if there is one.
+fn Kernel.spend_spare_time(edit self, ticks: Ticks, is_done: Bool, log: fn(Event)) {
+  @now += ticks
+  proof idle_is_safe(@workload())
+  first = @backlog.first() else return
+  job = Job { ..first.job, ticks_used: first.job.ticks_used + ticks }
+  if is_done or job.ticks_used == @slots[job.task].usual_cost {
+    @backlog.remove(job.task)
+    report(Event { at: @now, job, what: if is_done { :caught_up } else { :cut_off } }, log)
+  } else {
+    @backlog.put(Aside { job, cause: first.cause })
+  }
+
+  shed_overdue(edit @backlog, @now, log)
 }
 
 // Counts some ticks against a job that carries on, and makes the switch if it has overrun.
@@ -367,7 +412,7 @@ fn Kernel.retire(edit self, turn: Turn, ticks: Ticks, is_done: Bool, log: fn(Eve
   proof running_is_safe((old self).workload(), @workload(), task, ticks)
   proof jobs_are_in_time(@workload())
   if @overrun is some(cause) and @vital_queue.is_empty() {
-    shed_suspended(edit @usual_queue, @slots, @now, cause, log)
+    shed_suspended(edit @usual_queue, edit @backlog, @slots, @now, cause, log)
     proof empty_queue_has_no_jobs(@slots, @usual_queue)
     @routine_count = 0
     @overrun = none
@@ -375,10 +420,19 @@ fn Kernel.retire(edit self, turn: Turn, ticks: Ticks, is_done: Bool, log: fn(Eve
     proof idle_is_safe(@workload())
     report(Event { at: @now, job, what: :resumed(cause) }, log)
   }
+
+  if @overrun is none and @usual_queue.is_empty() { shed_overdue(edit @backlog, @now, log) }
 }
 
 // Empties the usual queue. Its vital jobs have all ended since the switch.
-fn shed_suspended(edit queue: Queue, slots: [Slot], now: Int, cause: Overrun, log: fn(Event)) {
+fn shed_suspended(
+  edit queue: Queue,
+  edit backlog: Backlog,
+  slots: [Slot],
+  now: Int,
+  cause: Overrun,
+  log: fn(Event),
+) {
   proved require queue.places() == slots.size
   proved require every at, slot in slots { slot.job.task == at }
   claim queue.places() == (old queue).places()
@@ -409,8 +463,33 @@ fn shed_suspended(edit queue: Queue, slots: [Slot], now: Int, cause: Overrun, lo
     proof removal_shortens(fuller, queue, first.task)
     slot = slots[first.task]
     if not slot.is_vital {
-      report(Event { at: now, job: slot.job, what: :shed(cause) }, log)
+      shed_or_put_aside(edit backlog, slot.job, slot.is_patient, now, cause, log)
     }
+  }
+}
+
+// Deals with a routine job that an overrun has kept from running.
+fn shed_or_put_aside(
+  edit backlog: Backlog,
+  job: Job,
+  is_patient: Bool,
+  now: Int,
+  cause: Overrun,
+  log: fn(Event),
+) {
+  if is_patient and now < job.deadline {
+    backlog.put(Aside { job, cause })
+    report(Event { at: now, job, what: :put_aside(cause) }, log)
+  } else {
+    report(Event { at: now, job, what: :shed(cause) }, log)
+  }
+}
+
+// Sheds the jobs put aside whose deadlines have come. It's for when time is spare.
+fn shed_overdue(edit backlog: Backlog, now: Int, log: fn(Event)) {
+  while backlog.first() is some(first) and first.job.deadline <= now {
+    backlog.remove(first.job.task)
+    report(Event { at: now, job: first.job, what: :shed(first.cause) }, log)
   }
 }
 
