@@ -1,5 +1,5 @@
-import kiln { Event, Kernel, Plan }
-import random
+import kiln { Event, Kernel, Plan, Task }
+import random { Rng }
 import ./model { Model }
 import ./sets
 
@@ -83,7 +83,42 @@ test "a simulation agrees with the model, and accounts for every job" (seed: u64
   expect report.log == events.filter(event => event.what is not :finished)
   for at, tally in report.tallies {
     expect tally.finished + tally.cut_off + tally.shed == Int(until).ceil_div(tasks[at].period)
+    expect tally.caught_up
+      == events.count(event => event.job.task == at and event.what is :caught_up)
     expect tally.slowest_response <= tasks[at].period
     if tasks[at].is_vital { expect tally.shed == 0 }
   }
+}
+
+fn events_of(tasks: [Task], take rng: Rng) -> List<Event> {
+  var events = List<Event>()
+  kiln.simulate_into(
+    Plan(tasks),
+    until: 1000,
+    job => sets.random_cost(edit rng, tasks[job.task]),
+    event => events.push(event),
+  )
+
+  events
+}
+
+test "patience changes nothing in a simulation but what becomes of the jobs put aside" (seed: u64) {
+  var rng = random.new(seed)
+  tasks = sets.tight_set(edit rng)
+  var aside = Set<(Int, Int)>(), others = List<Event>()
+  for event in events_of(tasks, rng) {
+    id = (Int(event.job.task), event.job.number)
+    if event.what is :put_aside(cause) {
+      aside.add(id)
+      others.push(Event { ..event, what: :shed(cause) })
+    } else if aside.has(id) {
+      expect event.what is :caught_up | :cut_off | :shed(_)
+      _ = aside.swap_remove(id)
+    } else {
+      others.push(event)
+    }
+  }
+
+  expect aside.is_empty()
+  expect others == events_of(sets.without_patience(tasks), rng)
 }

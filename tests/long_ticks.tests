@@ -12,7 +12,10 @@ const until = (1 << 62) - 1
 fn stretched(task: Task) -> Task {
   period = task.period * unit
   usual = task.usual_cost * unit
-  if not task.is_vital { return Task.routine(task.name, period, usual) }
+  if not task.is_vital {
+    return Task.routine(task.name, period, usual, task.is_patient)
+  }
+
   Task.vital(task.name, period, usual, task.pessimistic_cost * unit)
 }
 
@@ -34,14 +37,14 @@ test "at the largest times, each job comes on time, gets its cost and ends once"
 
   expect costs.size == plan.tasks.sum(task => until.ceil_div(task.period))
   for event in events {
-    if event.what is :overran(_) | :resumed(_) { continue }
+    if event.what is :overran(_) | :put_aside(_) | :resumed(_) { continue }
 
     job = event.job
     task = plan.tasks[job.task]
     cost = costs.swap_remove((job.task, job.number)) else panic("a job ended twice")
     expect job.released == job.number * task.period
     match event.what {
-      :finished => expect job.ticks_used == cost and event.at <= job.deadline
+      :finished | :caught_up => expect job.ticks_used == cost and event.at <= job.deadline
       :cut_off => expect cost > job.ticks_used and job.ticks_used == task.pessimistic_cost
       else => expect not task.is_vital
     }

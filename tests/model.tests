@@ -1,7 +1,7 @@
 // A slow, plain scheduler, written from the spec. It has one list of jobs, searches it at every
 // tick, and shares no code with the package.
 
-import kiln { Event, Job, Overrun, Task }
+import kiln { Event, Happening, Job, Overrun, Task }
 
 // Returns each task's virtual deadline, or none if the set isn't accepted. The product of the
 // periods has to be below 2^50.
@@ -22,7 +22,7 @@ pub fn virtual_deadlines(tasks: [Task]) -> List<Int>? {
   tasks.map(task => if task.is_vital { Int(usual * task.period / spare) } else { Int(task.period) })
 }
 
-data Pending { job: Job, cost: Int }
+data Pending { job: Job, cost: Int, put_aside_by: Overrun? = none }
 
 pub type Model {
   tasks: List<Task>,
@@ -46,10 +46,32 @@ pub fn Model.release(edit self, task: Size, cost: Int) {
   number = @released.count(job => job.task == task)
   job = Job { task, number, released: @now, deadline: @now + @tasks[task].period, ticks_used: 0 }
   @released.push(job)
+  @give_up_on(other => other.task == task)
   if @overrun is some(cause) and not @tasks[task].is_vital {
-    @events.push(Event { at: @now, job, what: :shed(cause) })
+    @turn_away(Pending { job, cost }, cause)
   } else {
     @pending.push(Pending { job, cost })
+  }
+}
+
+fn Model.turn_away(edit self, routine: Pending, cause: Overrun) {
+  job = routine.job
+  if @tasks[job.task].is_patient and job.deadline > @now {
+    @pending.push(Pending { ..routine, put_aside_by: cause })
+    @events.push(Event { at: @now, job, what: :put_aside(cause) })
+  } else {
+    @events.push(Event { at: @now, job, what: :shed(cause) })
+  }
+}
+
+// Sheds the chosen jobs among those put aside, if their deadlines have come.
+fn Model.give_up_on(edit self, is_chosen: fn(Job) -> Bool) {
+  for each_job in @pending.sorted_by(each_job => @rank(each_job)) {
+    job = each_job.job
+    if each_job.put_aside_by is some(cause) and job.deadline <= @now and is_chosen(job) {
+      @pending.retain(other => other != each_job)
+      @events.push(Event { at: @now, job, what: :shed(cause) })
+    }
   }
 }
 
@@ -67,7 +89,7 @@ pub fn Model.tick(edit self) -> Int? {
   task
 }
 
-fn Model.first(self) -> Int? { @pending.find_min_by(each_job => @rank(each_job.job)) }
+fn Model.first(self) -> Int? { @pending.find_min_by(each_job => @rank(each_job)) }
 
 // A job that costs nothing is done as soon as its turn comes.
 fn Model.finish_empty_jobs(edit self) {
@@ -76,41 +98,48 @@ fn Model.finish_empty_jobs(edit self) {
 
 // Works out what follows from the time that a pending job has had.
 fn Model.settle(edit self, at: Int) {
-  Pending { job, cost } = @pending[at]
+  Pending { job, cost, put_aside_by } = @pending[at]
   task = @tasks[job.task]
   if job.ticks_used == cost or job.ticks_used == task.pessimistic_cost {
     _ = @pending.remove(at)
+    done: Happening = if put_aside_by is none { :finished } else { :caught_up }
     @events.push(Event {
       at: @now,
       job,
-      what: if job.ticks_used == cost { :finished } else { :cut_off },
+      what: if job.ticks_used == cost { done } else { :cut_off },
     })
   } else if job.ticks_used == task.usual_cost and @overrun is none {
-    overrun = Overrun { at: @now, job, suspended: @pending.size - @vital_count() }
+    overrun = Overrun { at: @now, job, suspended: @ordinary_count() - @vital_count() }
     @overrun = overrun
     @events.push(Event { at: @now, job, what: :overran(overrun) })
   }
 
   if @overrun is some(cause) and @vital_count() == 0 {
-    for suspended in @pending.sorted_by(each_job => @rank(each_job.job)) {
-      @events.push(Event { at: @now, job: suspended.job, what: :shed(cause) })
-    }
+    waiting = @pending.filter(each_job => each_job.put_aside_by is none)
+    @pending.retain(each_job => each_job.put_aside_by is not none)
+    for suspended in waiting.sorted_by(each_job => @rank(each_job)) { @turn_away(suspended, cause) }
 
-    @pending.clear()
     @overrun = none
     @events.push(Event { at: @now, job, what: :resumed(cause) })
   }
+
+  if @ordinary_count() == 0 { @give_up_on(_ => true) }
 }
+
+// How many pending jobs haven't been put aside.
+fn Model.ordinary_count(self) -> Int { @pending.count(each_job => each_job.put_aside_by is none) }
 
 fn Model.vital_count(self) -> Int {
   @pending.count(each_job => @tasks[each_job.job.task].is_vital)
 }
 
 // The job with the least rank runs. During an overrun, no routine job has that.
-fn Model.rank(self, job: Job) -> (Bool, Int, Int) {
+fn Model.rank(self, pending: Pending) -> (Int, Int, Int) {
+  job = pending.job
+  if pending.put_aside_by is not none { return (2, job.deadline, job.task) }
   if @overrun is none {
-    return (false, job.released + @virtual_deadlines[job.task], job.task)
+    return (0, job.released + @virtual_deadlines[job.task], job.task)
   }
 
-  (not @tasks[job.task].is_vital, job.deadline, job.task)
+  (Int(not @tasks[job.task].is_vital), job.deadline, job.task)
 }

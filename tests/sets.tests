@@ -7,7 +7,10 @@ import ./model
 pub fn random_task(edit rng: Rng) -> Task {
   period = 2 + rng.below(40)
   usual = 1 + rng.below(period / 4 + 1)
-  if rng.below(2) == 0 { return Task.routine("routine", period, usual) }
+  if rng.below(2) == 0 {
+    return Task.routine("routine", period, usual, patient: rng.below(2) == 0)
+  }
+
   Task.vital("vital", period, usual, usual + rng.below(period / 2))
 }
 
@@ -32,10 +35,18 @@ pub fn tight_set(edit rng: Rng) -> List<Task> {
 
 pub fn one_tick_more(task: Task) -> Task {
   if not task.is_vital {
-    return Task.routine(task.name, task.period, task.usual_cost + 1)
+    return Task.routine(task.name, task.period, task.usual_cost + 1, task.is_patient)
   }
 
   Task.vital(task.name, task.period, task.usual_cost, task.pessimistic_cost + 1)
+}
+
+pub fn without_patience(tasks: [Task]) -> List<Task> {
+  tasks.map(task => if task.is_patient {
+    Task.routine(task.name, task.period, task.usual_cost)
+  } else {
+    task
+  })
 }
 
 // Half of the jobs take exactly their usual cost. A few take more than they declared, or nothing.
