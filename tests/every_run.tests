@@ -13,13 +13,40 @@ type Onlooker {
   earliest_release: List<Int>,
   release_counts: List<Int>,
   overrun_at: Int? = none,
-  // Routine jobs that were pending at the switch, and haven't been reported as shed.
+  // Routine jobs that were pending at the switch, and haven't been reported as shed or put aside.
   suspended: List<Job> = [],
+  aside: List<Aside> = [],
+}
+
+data Aside { job: Job, overrun_at: Int }
+
+fn Onlooker.is_spare(self) -> Bool { @overrun_at is none and @pending.all(job => job is none) }
+
+// Hears of the end of a job that was put aside.
+fn Onlooker.hear_last(edit self, task: Task, aside: Aside, event: Event) {
+  job = event.job
+  expect job == aside.job
+  match event.what {
+    :caught_up => expect event.at <= job.deadline
+    :cut_off => expect event.at <= job.deadline and job.ticks_used == task.usual_cost
+    :shed(cause) => {
+      expect cause.at == aside.overrun_at and job.ticks_used < task.usual_cost
+      expect event.at >= job.deadline
+      expect @is_spare() or @pending[job.task]?.released == event.at
+    }
+    else => panic("only its end can happen to a job that was put aside")
+  }
 }
 
 fn Onlooker.hear(edit self, tasks: [Task], event: Event) {
   job = event.job
   task = tasks[job.task]
+  if @aside.find_where(other => other.job.task == job.task and other.job.number == job.number)
+      is some(at) {
+    @hear_last(task, @aside.remove(at), event)
+    return
+  }
+
   match event.what {
     :finished | :cut_off => {
       expect @pending[job.task] == job and event.at <= job.deadline
@@ -36,8 +63,10 @@ fn Onlooker.hear(edit self, tasks: [Task], event: Event) {
 
       expect overrun.suspended == @suspended.size
     }
-    :shed(cause) => {
+    :shed(cause) | :put_aside(cause) => {
       expect @overrun_at == cause.at and not task.is_vital
+      expect (event.what is :put_aside(_)) == (task.is_patient and event.at < job.deadline)
+      if event.what is :put_aside(_) { @aside.push(Aside { job, overrun_at: cause.at }) }
       if @pending[job.task] == job {
         @pending[job.task] = none
       } else {
@@ -49,7 +78,7 @@ fn Onlooker.hear(edit self, tasks: [Task], event: Event) {
       expect @pending.all(other => other is none)
       @overrun_at = none
     }
-    :put_aside(_) | :caught_up => panic("no task here is patient")
+    :caught_up => panic("it was never put aside")
   }
 }
 
@@ -66,23 +95,36 @@ fn World.successors(self, tasks: [Task]) -> List<World> {
     next.seen.earliest_release[at] = deadline
     next.seen.release_counts[at] += 1
     next.kernel.release(at, event => next.seen.hear(tasks, event))
+    expect next.seen.aside.all(aside => aside.job.task != at or aside.job.number == number)
     worlds.push(next)
   }
 
   var next = copy self
   turn = @kernel.running() else {
-    expect @seen.overrun_at is none and @seen.pending.all(job => job is none)
+    expect @seen.is_spare() and @seen.aside.is_empty()
     next.kernel.advance(1, event => next.seen.hear(tasks, event))
     return worlds + [next]
   }
 
-  expect @seen.pending[turn.job.task] == turn.job
+  if @seen.is_spare() {
+    expect @seen.aside.min_by(aside => (aside.job.deadline, aside.job.task))?.job == turn.job
+    left = tasks[turn.job.task].usual_cost - turn.job.ticks_used
+    expect turn.budget == min(left, turn.job.deadline - now) and turn.budget > 0
+  } else {
+    expect @seen.pending[turn.job.task] == turn.job
+  }
+
   next.kernel.finish(0, event => next.seen.hear(tasks, event))
   worlds.push(next)
 
   for is_done in [false, true] {
     next = copy self
-    next.seen.pending[turn.job.task] = Job { ..turn.job, ticks_used: turn.job.ticks_used + 1 }
+    if edit next.seen.aside.first_where(aside => aside.job == turn.job) is some(aside) {
+      aside.job.ticks_used += 1
+    } else {
+      next.seen.pending[turn.job.task] = Job { ..turn.job, ticks_used: turn.job.ticks_used + 1 }
+    }
+
     if is_done {
       next.kernel.finish(1, event => next.seen.hear(tasks, event))
     } else {
@@ -96,12 +138,18 @@ fn World.successors(self, tasks: [Task]) -> List<World> {
 }
 
 // Worlds with the same summary differ only by a shift in time, and in what their events will say.
-fn World.summary(self) -> List<Int> {
+fn World.summary(self, tasks: [Task]) -> List<Int> {
   var parts: List<Int> = [Int(@seen.overrun_at is none)]
   for at, job in @seen.pending {
     parts.push(max(@seen.earliest_release[at] - @kernel.now, 0))
     parts.push(job?.ticks_used else -1)
     parts.push(@seen.suspended.count(other => other.task == at))
+    if not tasks[at].is_patient { continue }
+
+    in_time =
+      @seen.suspended.first_where(other => other.task == at and other.deadline > @kernel.now)
+    parts.push(in_time?.ticks_used else -1)
+    parts.push(@seen.aside.first_where(aside => aside.job.task == at)?.job.ticks_used else -1)
   }
 
   parts
@@ -119,7 +167,7 @@ fn try_every_run(tasks: [Task]) {
   while waiting.pop() is some(world) {
     for next in take world.successors(tasks) {
       expect next.seen.pending.all(job => (job?.deadline else Int.max_value()) > next.kernel.now)
-      summary = next.summary()
+      summary = next.summary(tasks)
       if visited.has(summary) { continue }
       visited.add(summary)
       waiting.push(next)
@@ -138,10 +186,10 @@ fn vital_tasks(longest: Int) -> List<Task> {
   tasks
 }
 
-fn routine_tasks(longest: Int) -> List<Task> {
+fn routine_tasks(longest: Int, patient: Bool = false) -> List<Task> {
   var tasks = List<Task>()
   for period in 1..=longest {
-    for cost in 1..=period { tasks.push(Task.routine("routine", period, cost)) }
+    for cost in 1..=period { tasks.push(Task.routine("routine", period, cost, patient)) }
   }
 
   tasks
@@ -185,4 +233,21 @@ test "no run of a routine task and two vital ones breaks a rule" {
 test "no run of two routine tasks and a vital one breaks a rule" {
   set_time_limit(120s)
   expect try_full_sets([routine_tasks(7), routine_tasks(7), vital_tasks(7)], []) == 932
+}
+
+test "no run of a patient task and a vital one breaks a rule" {
+  set_time_limit(120s)
+  expect try_full_sets([routine_tasks(12, patient: true), vital_tasks(12)], []) == 1656
+}
+
+test "no run of a patient task and two vital ones breaks a rule" {
+  set_time_limit(120s)
+  expect try_full_sets([routine_tasks(7, patient: true), vital_tasks(7), vital_tasks(7)], [])
+    == 1519
+}
+
+test "no run of a patient task, another routine one and a vital one breaks a rule" {
+  set_time_limit(120s)
+  other = routine_tasks(7, patient: each(false, true))
+  expect try_full_sets([routine_tasks(7, patient: true), other, vital_tasks(7)], []) == 932
 }
