@@ -1,18 +1,33 @@
-// For test/switch_steps.sh, which counts its instructions. `one_switch COUNT 0` stops just before a
-// switch with COUNT pending jobs, and `one_switch COUNT 1` makes it and chooses the next job.
+// For test/switch_steps.sh, which counts its instructions. `one_switch COUNT ASIDE 0` stops just
+// before a switch with COUNT pending jobs and ASIDE more that are put aside. With 1 in place of 0,
+// it makes the switch and chooses the next job.
 
 import kiln { Kernel, Plan, Task }
 
 fn main() {
-  [size, switches] = Env.args() else panic("usage: one_switch COUNT 0|1")
+  [size, aside, switches] = Env.args() else panic("usage: one_switch COUNT ASIDE 0|1")
   count = size.to_int() else panic("COUNT is a number")
-  plan = Plan(List.filled_by(count, at => if at % 2 == 0 {
+  aside_count = aside.to_int() else panic("ASIDE is a number")
+  var tasks = List.filled_by(count, at => if at % 2 == 0 {
     Task.vital("vital", period: 4 * count, usual: 1, pessimistic: 2)
   } else {
     Task.routine("routine", period: 4 * count, cost: 1)
-  }))
+  })
 
-  var kernel = Kernel(plan), suspended = 0
+  tasks.push(Task.vital("early", period: 4 * count, usual: 1, pessimistic: 2))
+  tasks.grow_by(aside_count, Task.routine("patient", period: 4 * count, cost: 1, patient: true))
+  var kernel = Kernel(Plan(tasks)), suspended = 0
+
+  // The patient jobs come during an earlier overrun.
+  kernel.release(count, _ => {})
+  kernel.advance(1, _ => {})
+  for task in count + 1..tasks.size {
+    kernel.release(task, event => if event.what is not :put_aside(_) {
+      panic("it was meant to be put aside")
+    })
+  }
+
+  kernel.finish(0, _ => {})
   for task in 0..count {
     kernel.release(task, _ => {})
   }

@@ -1,7 +1,8 @@
 // Runs 5,000 tasks with unrelated periods for about two million jobs. The set is filled to the last
-// tick that's accepted, and for long stretches every vital job takes its pessimistic cost.
+// tick that's accepted, and for long stretches every vital job takes its pessimistic cost. It's
+// then run again with half of the routine tasks patient.
 
-import kiln { Plan, Task }
+import kiln { Plan, Report, Task }
 import random
 
 const count = 5000
@@ -38,13 +39,41 @@ fn fullest_plan() -> Plan {
   Plan(task_set(accepted))
 }
 
-fn main() {
-  plan = fullest_plan()
-  report = kiln.simulate(plan, until, job => {
+fn run(plan: Plan) -> Report {
+  kiln.simulate(plan, until, job => {
     task = plan.tasks[job.task]
     if job.released / 100_000_000 % 3 == 1 { task.pessimistic_cost } else { task.usual_cost }
   })
+}
 
+fn check_patience(plan: Plan, report: Report) {
+  tasks = List.filled_by(count, at => {
+    task = plan.tasks[at]
+    if at % 4 == 1 {
+      Task.routine("patient", task.period, task.usual_cost, patient: true)
+    } else {
+      task
+    }
+  })
+
+  tallies = run(Plan(tasks)).tallies
+  if tallies.all(tally => tally.caught_up == 0) { panic("no job caught up") }
+  for at, task in tasks {
+    (tally, plain) = (tallies[at], report.tallies[at])
+    if not task.is_patient and tally != plain { panic("patience changed another task's jobs") }
+    if tally.finished - tally.caught_up != plain.finished {
+      panic("patience changed a job that wasn't put aside")
+    }
+
+    if tally.caught_up + tally.shed != plain.shed { panic("a job put aside didn't end once") }
+    if tally.slowest_response > task.period { panic("a job caught up late") }
+  }
+}
+
+fn main() {
+  plan = fullest_plan()
+  report = run(plan)
+  check_patience(plan, report)
   for at, task in plan.tasks {
     tally = report.tallies[at]
     if tally.finished + tally.shed != until.ceil_div(task.period) { panic("a job was lost") }

@@ -1,6 +1,6 @@
 #!/bin/sh
-# Fails unless the switch runs exactly as many instructions with 4,096 tasks as with 4. A clock
-# can't see one walk up a queue, but this can.
+# Fails unless the switch runs exactly as many instructions with 4,096 tasks as with 4, however
+# many jobs are put aside. A clock can't see one walk up a queue, but this can.
 set -eu
 
 if ! command -v valgrind >/dev/null; then
@@ -18,12 +18,14 @@ instructions() {
 }
 
 switch_instructions() {
-  before=$(instructions "$1" 0) && after=$(instructions "$1" 1) && echo $((after - before))
+  before=$(instructions "$1" "$2" 0) && after=$(instructions "$1" "$2" 1) && echo $((after - before))
 }
 
-small=$(switch_instructions 4)
-large=$(switch_instructions 4096)
-if [ "$small" -le 0 ] || [ "$large" -ne "$small" ]; then
-  echo "a switch takes $small instructions with 4 tasks, but $large with 4,096" >&2
-  exit 1
-fi
+small=$(switch_instructions 4 0)
+for aside in 0 4096; do
+  large=$(switch_instructions 4096 "$aside")
+  if [ "$small" -le 0 ] || [ "$large" -ne "$small" ]; then
+    echo "a switch takes $small instructions with 4 tasks, but $large with 4,096 and $aside put aside" >&2
+    exit 1
+  fi
+done
