@@ -67,6 +67,14 @@ pub type Kernel {
     any at in 0..@slots.size { @is_ready(at) }
   }
 
+  // A job put aside has some of its cost left, and if time is spare, its deadline is still ahead.
+  claim every at in 0..@slots.size { @is_aside_rightly(at) }
+  claim if @is_spare() {
+    every at in 0..@slots.size {
+      if @backlog.of(at) is some(aside) { @now < aside.job.deadline }
+    }
+  }
+
   // No call changes what a task declared.
   claim every method {
     @slots.size == (old @slots).size
@@ -94,6 +102,7 @@ type Slot {
   earliest_release: Int = 0,
 } where usual_cost <= pessimistic_cost and (is_vital or usual_cost == pessimistic_cost)
   claim @virtual_deadline <= @period and (@is_vital or @virtual_deadline == @period)
+  claim not (@is_vital and @is_patient)
   claim @job.deadline <= @earliest_release and @release_count <= @earliest_release
 
 // The job that should be running, and the most ticks that it may run before the kernel is told.
@@ -121,6 +130,7 @@ pub fn Kernel.new(plan: Plan) -> Kernel {
       and slot.earliest_release == 0
       and slot.release_count == 0
       and not result.is_pending(at)
+      and result.backlog.of(at) is none
   }
 
   count = plan.tasks.size
@@ -150,7 +160,10 @@ pub fn Kernel.new(plan: Plan) -> Kernel {
 
 // Returns the job that should be running now, or none if the processor is idle.
 pub fn Kernel.running(self) -> Turn? {
-  claim if result is some(turn) { turn.budget > 0 }
+  claim result == if @is_spare() { @spare_turn() } else { @ready_turn() }
+
+  // No job is ever given a tick after its deadline.
+  claim if result is some(turn) { 0 < turn.budget <= turn.job.deadline - @now }
   claim never allocates
 
   @ready_turn() else @spare_turn()
@@ -158,7 +171,7 @@ pub fn Kernel.running(self) -> Turn? {
 
 // The job that should be running, unless time is spare.
 fn Kernel.ready_turn(self) -> Turn? {
-  claim (result is none) == every task in 0..@slots.size { not @is_ready(task) }
+  claim (result is none) == @is_spare()
   claim if result is some(turn) {
     task = turn.job.task
     @is_ready(task) and turn.job == @slots[task].job and turn.budget == @budget(task)
@@ -185,6 +198,19 @@ fn Kernel.ready_turn(self) -> Turn? {
 
 // The job that should be running if time is spare.
 fn Kernel.spare_turn(self) -> Turn? {
+  proved require @is_spare()
+  claim (result is none) == every task in 0..@slots.size { @backlog.of(task) is none }
+
+  // It's the job put aside that's due first, and a tie goes to the task that was listed first.
+  claim if result is some(turn) {
+    job = turn.job
+    @backlog.of(job.task)?.job == job
+      and turn.budget == min(@slots[job.task].usual_cost - job.ticks_used, job.deadline - @now)
+      and every other in 0..@slots.size {
+        if @backlog.of(other) is some(aside) { not is_due_before(aside.job, job) }
+      }
+  }
+
   job = try @backlog.first()?.job
   Turn { job, budget: min(@slots[job.task].usual_cost - job.ticks_used, job.deadline - @now) }
 }
@@ -195,15 +221,39 @@ pub fn Kernel.release(edit self, task: Size, log: fn(Event)) -> ignorable Job fa
   claim if fails { self == old self and report never called }
   claim @overrun == old @overrun
 
-  // A job is shed on release exactly when it's routine and an overrun is in force.
+  // Any job that the task had put aside is shed first. Then the new one is shed or put aside,
+  // exactly when it's routine and an overrun is in force.
+  spec last = (old @backlog).of(task)
   claim if succeeds {
-    (report called) == (@overrun is not none and not @slots[task].is_vital)
+    report.calls.size
+      == Int(last is not none) + Int(@overrun is not none and not @slots[task].is_vital)
   }
 
-  claim before report(event, _) { event.what is :shed(cause) and old @overrun == cause }
-  claim report.calls.size <= 1
+  claim before report(event, _) {
+    if last is some(aside) and report never called {
+      event.job == aside.job and event.what == :shed(aside.cause) and aside.job.deadline <= event.at
+    } else {
+      old @overrun is some(cause)
+        and event.at < event.job.deadline
+        and event.what
+          == if (old @slots)[task].is_patient { :put_aside(cause) } else { :shed(cause) }
+    }
+  }
+
   claim if succeeds {
-    every report(event, _) returned _ { event.at == @now and event.job == result }
+    every report(event, _) returned _ {
+      event.at == @now and (event.job == result or event.job == last?.job)
+    }
+  }
+
+  claim every at in 0..@slots.size {
+    if fails or at != task {
+      @backlog.of(at) == (old @backlog).of(at)
+    } else if @slots[task].is_patient and @overrun is some(cause) {
+      @backlog.of(at) == Aside { job: result, cause }
+    } else {
+      @backlog.of(at) is none
+    }
   }
 
   // A task's jobs are at least a period apart, and each is due a period after its release.
@@ -230,7 +280,7 @@ pub fn Kernel.release(edit self, task: Size, log: fn(Event)) -> ignorable Job fa
 
   claim every at, slot in old @slots { at == task or @slots.get(at) == slot }
 
-  // The job is pending unless it was shed, and it displaces no other.
+  // The job is pending unless it was shed or put aside, and it displaces no other.
   claim @now == old @now
   claim every at in 0..@slots.size {
     if succeeds and at == task and (@slots[task].is_vital or @overrun is none) {
@@ -284,11 +334,10 @@ pub fn Kernel.advance(edit self, ticks: Ticks, log: fn(Event)) {
     @overrun == if @vital_queue.is_empty() { none } else { old @overrun }
   }
 
-  claim before report(event, _) {
-    if event.what is :shed(cause) { old @overrun == cause }
-  }
+  claim before report(event, _) { (old self).is_fairly_blamed(event) }
 
   claim @follows(old self, ticks, is_done: false)
+  claim @backlog_follows(old self, ticks, is_done: false)
   claim before report(event, _) { (old self).is_true_report(event, ticks, is_done: false) }
   claim before report(event, _) {
     every report(earlier, _) returned _ { earlier != event }
@@ -314,11 +363,10 @@ pub fn Kernel.finish(edit self, ticks: Ticks, log: fn(Event)) {
 
   // Finishing a job never starts shedding, and stops it if that was the last vital job.
   claim @overrun == if @vital_queue.is_empty() { none } else { old @overrun }
-  claim before report(event, _) {
-    if event.what is :shed(cause) { old @overrun == cause }
-  }
+  claim before report(event, _) { (old self).is_fairly_blamed(event) }
 
   claim @follows(old self, ticks, is_done: true)
+  claim @backlog_follows(old self, ticks, is_done: true)
   claim before report(event, _) { (old self).is_true_report(event, ticks, is_done: true) }
   claim before report(event, _) {
     every report(earlier, _) returned _ { earlier != event }
@@ -335,6 +383,18 @@ pub fn Kernel.finish(edit self, ticks: Ticks, log: fn(Event)) {
 
 // Counts some ticks against the first job that's been put aside, if there is one.
 fn Kernel.spend_spare_time(edit self, ticks: Ticks, is_done: Bool, log: fn(Event)) {
+  proved require @is_spare()
+  proved require if @spare_turn() is some(turn) { ticks <= turn.budget } else { not is_done }
+  claim @overrun is none
+  claim @follows(old self, ticks, is_done)
+  claim @backlog_follows(old self, ticks, is_done)
+  claim before report(event, _) { (old self).is_true_report(event, ticks, is_done) }
+  claim before report(event, _) {
+    every report(earlier, _) returned _ { earlier != event }
+  }
+
+  claim @has_reported_changes(old self)
+
   @now += ticks
   proof idle_is_safe(@workload())
   first = @backlog.first() else return
@@ -351,10 +411,11 @@ fn Kernel.spend_spare_time(edit self, ticks: Ticks, is_done: Bool, log: fn(Event
 
 // Counts some ticks against a job that carries on, and makes the switch if it has overrun.
 fn Kernel.charge(edit self, turn: Turn, ticks: Ticks) -> Overrun? {
-  proved require @running() == turn and ticks <= turn.budget
+  proved require @ready_turn() == turn and ticks <= turn.budget
   proved require turn.job.ticks_used + ticks < @slots[turn.job.task].pessimistic_cost
 
   claim @follows(old self, ticks, is_done: false)
+  claim @backlog_follows(old self, ticks, is_done: false)
   claim match result {
     none =>
       @overrun == old @overrun and not (old @overrun is none and (old self).would_overrun(ticks))
@@ -364,6 +425,7 @@ fn Kernel.charge(edit self, turn: Turn, ticks: Ticks) -> Overrun? {
   // This has to take constant time, so it has no loop, changes no queue and stays off the heap.
   // The scripts in test/ time it and count its instructions.
   claim @usual_queue == old @usual_queue and @vital_queue == old @vital_queue
+  claim @backlog == old @backlog
   claim every at, slot in old @slots { turn.job.task == at or @slots.get(at) == slot }
   claim never allocates
   claim never frees
@@ -388,10 +450,11 @@ fn Kernel.charge(edit self, turn: Turn, ticks: Ticks) -> Overrun? {
 // Ends the running job after some last ticks, and resumes routine work if it was the last vital
 // one.
 fn Kernel.retire(edit self, turn: Turn, ticks: Ticks, is_done: Bool, log: fn(Event)) {
-  proved require @running() == turn and ticks <= turn.budget
+  proved require @ready_turn() == turn and ticks <= turn.budget
   proved require is_done or turn.job.ticks_used + ticks == @slots[turn.job.task].pessimistic_cost
   claim @overrun == if @vital_queue.is_empty() { none } else { old @overrun }
   claim @follows(old self, ticks, is_done)
+  claim @backlog_follows(old self, ticks, is_done)
   claim before report(event, _) { (old self).is_true_report(event, ticks, is_done) }
   claim before report(event, _) {
     every report(earlier, _) returned _ { earlier != event }
@@ -421,7 +484,10 @@ fn Kernel.retire(edit self, turn: Turn, ticks: Ticks, is_done: Bool, log: fn(Eve
     report(Event { at: @now, job, what: :resumed(cause) }, log)
   }
 
-  if @overrun is none and @usual_queue.is_empty() { shed_overdue(edit @backlog, @now, log) }
+  if @overrun is none and @usual_queue.is_empty() {
+    prove has_shed_none_of(@backlog)
+    shed_overdue(edit @backlog, @now, log)
+  }
 }
 
 // Empties the usual queue. Its vital jobs have all ended since the switch.
@@ -435,28 +501,71 @@ fn shed_suspended(
 ) {
   proved require queue.places() == slots.size
   proved require every at, slot in slots { slot.job.task == at }
-  claim queue.places() == (old queue).places()
+  proved require backlog.places() == slots.size
+  proved require every slot in slots { slot.job.deadline < Int.max_value() }
+  proved require now >= 0
+  proved require every at, slot in slots {
+    if is_routine_job(slots, queue, at) { backlog.of(at)?.job != slot.job }
+  }
+
+  claim has_shed_none_of(backlog)
+  claim before report(event, _) {
+    slots.get(event.job.task) is some(slot)
+      and is_routine_job(slots, old queue, event.job.task)
+      and event.at == now
+      and event.job == slot.job
+      and event.what
+        == if slot.is_patient and now < slot.job.deadline {
+          :put_aside(cause)
+        } else {
+          :shed(cause)
+        }
+  }
+
+  claim before report(event, _) {
+    every report(earlier, _) returned _ { earlier.job.task != event.job.task }
+  }
+
+  claim queue.places() == (old queue).places() and backlog.places() == slots.size
+  claim every at, slot in slots {
+    if is_routine_job(slots, old queue, at) and slot.is_patient and now < slot.job.deadline {
+      backlog.of(at) == Aside { job: slot.job, cause }
+    } else {
+      backlog.of(at) == (old backlog).of(at)
+    }
+  }
+
   claim every task in 0..queue.places() { queue.time_of(task) is none }
   claim every at, slot in slots {
-    if not slot.is_vital and (old queue).time_of(at) is not none { has_reported_end(slot.job) }
+    if not slot.is_vital and (old queue).time_of(at) is not none { has_reported_fate(slot.job) }
   }
 
   while queue.first() is some(first) {
     decreases queued_jobs(queue)
-    invariant queue.places() == (old queue).places()
+    invariant queue.places() == (old queue).places() and backlog.places() == slots.size
+    invariant every at, slot in slots {
+      if is_routine_job(slots, old queue, at)
+          and queue.time_of(at) is none
+          and slot.is_patient
+          and now < slot.job.deadline {
+        backlog.of(at) == Aside { job: slot.job, cause }
+      } else {
+        backlog.of(at) == (old backlog).of(at)
+      }
+    }
+
     invariant every task in 0..queue.places() {
       queue.time_of(task) is none or queue.time_of(task) == (old queue).time_of(task)
     }
 
     invariant every at, slot in slots {
       if not slot.is_vital and (old queue).time_of(at) is not none and queue.time_of(at) is none {
-        has_reported_end(slot.job)
+        has_reported_fate(slot.job)
       }
     }
 
-    invariant every report(event, _) returned _ {
-      if event.what is :shed(_) { queue.time_of(event.job.task) is none }
-    }
+    invariant every report(event, _) returned _ { queue.time_of(event.job.task) is none }
+    invariant has_shed_none_of(backlog)
 
     spec fuller = queue
     queue.remove(first.task)
@@ -477,6 +586,8 @@ fn shed_or_put_aside(
   cause: Overrun,
   log: fn(Event),
 ) {
+  proved require job.task < backlog.places() and now >= 0 and job.deadline < Int.max_value()
+
   if is_patient and now < job.deadline {
     backlog.put(Aside { job, cause })
     report(Event { at: now, job, what: :put_aside(cause) }, log)
@@ -487,8 +598,45 @@ fn shed_or_put_aside(
 
 // Sheds the jobs put aside whose deadlines have come. It's for when time is spare.
 fn shed_overdue(edit backlog: Backlog, now: Int, log: fn(Event)) {
+  claim backlog.places() == (old backlog).places()
+  claim every task in 0..backlog.places() {
+    if (old backlog).of(task) is some(aside) and aside.job.deadline <= now {
+      backlog.of(task) is none and has_reported_fate(aside.job)
+    } else {
+      backlog.of(task) == (old backlog).of(task)
+    }
+  }
+
+  claim before report(event, _) {
+    (old backlog).of(event.job.task) is some(aside)
+      and aside.job.deadline <= now
+      and event == Event { at: now, job: aside.job, what: :shed(aside.cause) }
+  }
+
+  claim before report(event, _) {
+    every report(earlier, _) returned _ { is_due_before(earlier.job, event.job) }
+  }
+
   while backlog.first() is some(first) and first.job.deadline <= now {
+    decreases aside_jobs(backlog)
+    invariant backlog.places() == (old backlog).places()
+    invariant every task in 0..backlog.places() {
+      backlog.of(task) == (old backlog).of(task)
+        or (backlog.of(task) is none
+          and (old backlog).of(task) is some(aside)
+          and aside.job.deadline <= now
+          and has_reported_fate(aside.job))
+    }
+
+    invariant every report(event, _) returned _ {
+      every task in 0..backlog.places() {
+        if backlog.of(task) is some(aside) { is_due_before(event.job, aside.job) }
+      }
+    }
+
+    spec fuller = backlog
     backlog.remove(first.job.task)
+    proof shedding_shortens(fuller, backlog, first.job.task)
     report(Event { at: now, job: first.job, what: :shed(first.cause) }, log)
   }
 }

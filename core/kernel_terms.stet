@@ -4,7 +4,7 @@ part of kernel
 
 pub spec fn Kernel.task_count(self) -> Int { @slots.size }
 
-// Whether a task has a job that hasn't ended or been reported as shed.
+// Whether a task has a job that hasn't ended, or been reported as shed or put aside.
 spec fn Kernel.is_pending(self, task: Int) -> Bool {
   @slots.get(task) is some(slot)
     and (if slot.is_vital { @vital_queue.time_of(task) } else { @usual_queue.time_of(task) })
@@ -21,9 +21,18 @@ spec fn queued_jobs(queue: Queue) -> Int {
   range_list(0, queue.places()).count(task => queue.time_of(task) is not none)
 }
 
+spec fn aside_jobs(backlog: Backlog) -> Int {
+  claim result >= 0
+
+  range_list(0, backlog.places()).count(task => backlog.of(task) is not none)
+}
+
 // How many routine jobs are in a queue.
 spec fn routine_jobs(slots: [Slot], queue: Queue) -> Int {
   opaque
+
+  claim 0 <= result <= slots.size
+
   range_list(0, slots.size).sum(task => Int(is_routine_job(slots, queue, task)))
 }
 
@@ -34,6 +43,16 @@ spec fn is_routine_job(slots: [Slot], queue: Queue, task: Int) -> Bool {
 // Whether a task has a pending job that isn't suspended.
 spec fn Kernel.is_ready(self, task: Int) -> Bool {
   @is_pending(task) and (@slots[task].is_vital or @overrun is none)
+}
+
+// Whether there are no jobs but those put aside. If a job is suspended, a vital one is ready.
+spec fn Kernel.is_spare(self) -> Bool {
+  every task in 0..@slots.size { not @is_ready(task) }
+}
+
+// The order in which jobs put aside run, and are shed.
+spec fn is_due_before(job: Job, other: Job) -> Bool {
+  job.deadline < other.deadline or (job.deadline == other.deadline and job.task < other.task)
 }
 
 // When a task's job counts as due: at its virtual deadline, or after an overrun at its real one.
@@ -70,6 +89,26 @@ spec fn Kernel.is_under_way(self, task: Int) -> Bool {
     and slot.earliest_release == slot.job.deadline
 }
 
+// Only a patient task's latest job is put aside. An earlier one may still be suspended, but then
+// it's too late to put that one aside.
+spec fn Kernel.is_aside_rightly(self, task: Int) -> Bool {
+  slot = @slots.get(task) else return false
+  (if @backlog.of(task) is some(aside) {
+    slot.is_patient
+      and slot.is_latest(aside.job)
+      and if @is_pending(task) {
+        slot.job.deadline <= @now and slot.job.deadline < aside.job.deadline
+      }
+  })
+    and (if @is_pending(task) and @now < slot.job.deadline { slot.is_latest(slot.job) })
+    and slot.earliest_release < Int.max_value()
+}
+
+// Whether a job is due when its task may next release one, and has some of its cost left.
+spec fn Slot.is_latest(self, job: Job) -> Bool {
+  job.deadline == @earliest_release and 0 <= job.ticks_used < @pessimistic_cost
+}
+
 // The kernel's state, as the proof of deadlines sees it.
 spec fn Kernel.workload(self) -> Workload {
   Workload {
@@ -93,6 +132,7 @@ spec fn Slot.has_share(self, share: Share) -> Bool {
 
 spec fn Slot.is_for(self, task: Task) -> Bool {
   @is_vital == task.is_vital
+    and @is_patient == task.is_patient
     and @period == task.period
     and @usual_cost == task.usual_cost
     and @pessimistic_cost == task.pessimistic_cost
@@ -100,6 +140,7 @@ spec fn Slot.is_for(self, task: Task) -> Bool {
 
 spec fn Slot.declares_same(self, other: Slot) -> Bool {
   @is_vital == other.is_vital
+    and @is_patient == other.is_patient
     and @period == other.period
     and @virtual_deadline == other.virtual_deadline
     and @usual_cost == other.usual_cost
@@ -109,7 +150,7 @@ spec fn Slot.declares_same(self, other: Slot) -> Bool {
 // Whether these ticks would bring a vital job to its usual cost, with some of its pessimistic cost
 // still left.
 spec fn Kernel.would_overrun(self, ticks: Int) -> Bool {
-  @running() is some(turn)
+  @ready_turn() is some(turn)
     and @slots.get(turn.job.task) is some(slot)
     and slot.is_vital
     and turn.job.ticks_used + ticks == slot.usual_cost
@@ -118,7 +159,7 @@ spec fn Kernel.would_overrun(self, ticks: Int) -> Bool {
 
 // Whether the running job ends after these ticks: it's done, or has used the most that it declared.
 spec fn Kernel.would_end(self, ticks: Int, is_done: Bool) -> Bool {
-  @running() is some(turn)
+  @ready_turn() is some(turn)
     and @slots.get(turn.job.task) is some(slot)
     and (is_done or turn.job.ticks_used + ticks == slot.pessimistic_cost)
 }
@@ -126,13 +167,13 @@ spec fn Kernel.would_end(self, ticks: Int, is_done: Bool) -> Bool {
 // Whether these ticks bring the idle moment, by ending the last vital job of an overrun.
 spec fn Kernel.would_resume(self, ticks: Int, is_done: Bool) -> Bool {
   @overrun is not none and @would_end(ticks, is_done) and every task in 0..@slots.size {
-    if @is_ready(task) { @running()?.job.task == task }
+    if @is_ready(task) { @ready_turn()?.job.task == task }
   }
 }
 
 // Whether `job` is the running one, with these ticks counted against it.
 spec fn Kernel.has_run(self, job: Job, ticks: Int) -> Bool {
-  @running() is some(turn)
+  @ready_turn() is some(turn)
     and job.ticks_used == turn.job.ticks_used + ticks
     and job == Job { ..turn.job, ticks_used: job.ticks_used }
 }
@@ -147,7 +188,7 @@ spec fn Kernel.follows(self, earlier: Kernel, ticks: Int, is_done: Bool) -> Bool
     and every task in 0..@slots.size {
       if resumes {
         @pending(task) is none
-      } else if earlier.running()?.job.task != task {
+      } else if earlier.ready_turn()?.job.task != task {
         @pending(task) == earlier.pending(task)
       } else if earlier.would_end(ticks, is_done) {
         @pending(task) is none
@@ -157,21 +198,97 @@ spec fn Kernel.follows(self, earlier: Kernel, ticks: Int, is_done: Bool) -> Bool
     }
 }
 
+// Whether a task has a job put aside, which is the one that's running.
+spec fn Kernel.is_catching_up(self, task: Int) -> Bool {
+  @is_spare() and @spare_turn()?.job.task == task
+}
+
+// Whether `job` was put aside by `cause`, and has had these ticks only if it's the running one.
+spec fn Kernel.has_waited(self, job: Job, cause: Overrun, ticks: Int) -> Bool {
+  @backlog.of(job.task) is some(aside)
+    and aside.cause == cause
+    and job.ticks_used == aside.job.ticks_used + (if @is_catching_up(job.task) { ticks } else { 0 })
+    and job == Job { ..aside.job, ticks_used: job.ticks_used }
+}
+
+// Whether these ticks bring the idle moment, and a task's suspended job can then be put aside.
+spec fn Kernel.would_put_aside(self, task: Int, ticks: Int, is_done: Bool) -> Bool {
+  @would_resume(ticks, is_done)
+    and @pending(task) is some(job)
+    and @slots[task].is_patient
+    and @now + ticks < job.deadline
+}
+
+// Whether a task's job put aside runs for these ticks, and is then done or has used all its cost.
+spec fn Kernel.would_end_aside(self, task: Int, ticks: Int, is_done: Bool) -> Bool {
+  @backlog.of(task) is some(aside)
+    and @is_catching_up(task)
+    and (is_done or aside.job.ticks_used + ticks == @slots[task].usual_cost)
+}
+
+// Whether it's shed instead, since its deadline has come after these ticks, and time is then spare.
+spec fn Kernel.would_shed_aside(self, task: Int, ticks: Int, is_done: Bool) -> Bool {
+  @backlog.of(task) is some(aside)
+    and aside.job.deadline <= @now + ticks
+    and not @would_end_aside(task, ticks, is_done)
+    and every other in 0..@slots.size {
+      if @is_ready(other) {
+        @ready_turn()?.job.task == other and @would_end(ticks, is_done)
+      }
+    }
+}
+
+// What some ticks do to the jobs put aside.
+spec fn Kernel.backlog_follows(self, earlier: Kernel, ticks: Int, is_done: Bool) -> Bool {
+  opaque
+  every task in 0..@slots.size {
+    later = @backlog.of(task)
+    if earlier.would_put_aside(task, ticks, is_done) {
+      later is some(aside) and earlier.pending(task) == aside.job and earlier.overrun == aside.cause
+    } else if earlier.backlog.of(task) is none
+        or earlier.would_end_aside(task, ticks, is_done)
+        or earlier.would_shed_aside(task, ticks, is_done) {
+      later is none
+    } else {
+      later is some(aside) and earlier.has_waited(aside.job, aside.cause, ticks)
+    }
+  }
+}
+
+// A job is only shed or put aside for the overrun that's in force, or the one that put it aside.
+spec fn Kernel.is_fairly_blamed(self, event: Event) -> Bool {
+  match event.what {
+    :put_aside(cause) => @overrun == cause
+    :shed(cause) => @overrun == cause or @backlog.of(event.job.task)?.cause == cause
+    else => true
+  }
+}
+
 // Whether an event really happens at the end of these ticks.
 spec fn Kernel.is_true_report(self, event: Event, ticks: Int, is_done: Bool) -> Bool {
   opaque
   job = event.job
   has_run = @has_run(job, ticks)
+  is_suspended = @pending(job.task) == job and not @slots[job.task].is_vital
+  ends_aside = @would_end_aside(job.task, ticks, is_done)
+    and @backlog.of(job.task) is some(aside)
+    and @has_waited(job, aside.cause, ticks)
+
   event.at == @now + ticks and match event.what {
     :finished => has_run and is_done
-    :cut_off => has_run and not is_done and @would_end(ticks, is_done)
+    :caught_up => ends_aside and is_done
+    :cut_off => not is_done and (ends_aside or (has_run and @would_end(ticks, is_done)))
     :overran(overrun) => not is_done and overrun.job == job and @is_true_overrun(overrun, ticks)
-    :shed(cause) => {
-      is_suspended = @pending(job.task) == job and not @slots[job.task].is_vital
-      is_suspended and @overrun == cause and @would_resume(ticks, is_done)
+    :shed(cause) => if is_suspended {
+      @overrun == cause
+        and @would_resume(ticks, is_done)
+        and not @would_put_aside(job.task, ticks, is_done)
+    } else {
+      @has_waited(job, cause, ticks) and @would_shed_aside(job.task, ticks, is_done)
     }
+    :put_aside(cause) =>
+      is_suspended and @overrun == cause and @would_put_aside(job.task, ticks, is_done)
     :resumed(cause) => has_run and @overrun == cause and @would_resume(ticks, is_done)
-    :put_aside(_) | :caught_up => false
   }
 }
 
@@ -183,17 +300,32 @@ spec fn Kernel.is_true_overrun(self, overrun: Overrun, ticks: Int) -> Bool {
     and overrun.suspended == routine_jobs(@slots, @usual_queue)
 }
 
-spec fn has_reported_end(job: Job) -> Bool {
+// Whether an event has said that a job ended or was put aside. No two of a task's jobs in a kernel
+// have the same deadline.
+spec fn has_reported_fate(job: Job) -> Bool {
   any report(event, _) returned _ {
-    event.job.task == job.task and event.what is :finished | :cut_off | :shed(_)
+    event.job.task == job.task
+      and event.job.deadline == job.deadline
+      and event.what is not :overran(_) | :resumed(_)
+  }
+}
+
+spec fn has_shed_none_of(backlog: Backlog) -> Bool {
+  every report(event, _) returned _ {
+    if event.what is :shed(_) { backlog.of(event.job.task)?.job != event.job }
   }
 }
 
 // No job has vanished, and shedding hasn't started or stopped, without an event that says so.
 spec fn Kernel.has_reported_changes(self, earlier: Kernel) -> Bool {
   (every task in 0..@slots.size {
-    if earlier.pending(task) is some(job) { @is_pending(task) or has_reported_end(job) }
+    if earlier.pending(task) is some(job) { @is_pending(task) or has_reported_fate(job) }
   })
+    and (every task in 0..@slots.size {
+      if earlier.backlog.of(task) is some(aside) {
+        @backlog.of(task) is not none or has_reported_fate(aside.job)
+      }
+    })
     and (@overrun == earlier.overrun or any report(event, _) returned _ {
       match event.what {
         :overran(overrun) => @overrun == overrun
