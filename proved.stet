@@ -2,7 +2,8 @@
 // import it.
 
 import ./core/event { Event }
-import ./core/kernel { Kernel, report }
+import ./core/kernel { Kernel, alike_kernels_agree, report }
+import ./core/plan { Plan }
 import ./core/task { Ticks }
 
 // A kernel that has been made never touches the heap or hangs, unless its caller's log does. The
@@ -48,4 +49,55 @@ pub fn hear(event: Event) -> List<Event> {
   var heard = List<Event>()
   report(event, each_event => heard.push(each_event))
   heard
+}
+
+// Catching up costs nobody else anything. Take two kernels whose tasks differ only in that none of
+// the second's is patient. They start alike, run the same job while they are, and stay alike.
+pub fn start_both(plan: Plan, plain_plan: Plan) -> (Kernel, Kernel) {
+  proved require plan.virtual_deadlines == plain_plan.virtual_deadlines
+  proved require every at, task in plan.tasks {
+    other = plain_plan.tasks[at]
+    not other.is_patient
+      and other.is_vital == task.is_vital
+      and other.period == task.period
+      and other.usual_cost == task.usual_cost
+      and other.pessimistic_cost == task.pessimistic_cost
+  }
+
+  claim result.0.is_like(result.1)
+
+  (Kernel(plan), Kernel(plain_plan))
+}
+
+pub proof fn both_run_the_same_job(kernel: Kernel, plain: Kernel) {
+  require kernel.is_like(plain)
+  claim plain.running() == kernel.ordinary_turn()
+}
+
+pub fn release_in_both(edit kernel: Kernel, edit plain: Kernel, task: Size) {
+  proved require kernel.is_like(plain)
+  claim kernel.is_like(plain)
+
+  _ = kernel.release(task, _ => {}) catch _ {}
+  _ = plain.release(task, _ => {}) catch _ {}
+}
+
+// While a job put aside runs in one, the other is idle.
+pub fn run_both(edit kernel: Kernel, edit plain: Kernel, ticks: Ticks, is_done: Bool) {
+  proved require kernel.is_like(plain)
+  claim kernel.is_like(plain)
+
+  proof both_run_the_same_job(kernel, plain)
+  proof alike_kernels_agree(kernel, plain)
+  if is_done {
+    kernel.finish(ticks, _ => {})
+  } else {
+    kernel.advance(ticks, _ => {})
+  }
+
+  if is_done and plain.running() is not none {
+    plain.finish(ticks, _ => {})
+  } else {
+    plain.advance(ticks, _ => {})
+  }
 }

@@ -330,6 +330,10 @@ pub fn Kernel.advance(edit self, ticks: Ticks, log: fn(Event)) {
 
   // Shedding starts exactly when a vital job overruns, and stops when the last vital job ends.
   claim if old @overrun is none { (@overrun is not none) == (old self).would_overrun(ticks) }
+  claim if old @overrun is none and @overrun is some(overrun) {
+    (old self).is_true_overrun(overrun, ticks)
+  }
+
   claim if old @overrun is not none and (old self).running() is not none {
     @overrun == if @vital_queue.is_empty() { none } else { old @overrun }
   }
