@@ -1,7 +1,7 @@
 # kiln
 A mixed-criticality scheduler for one processor, such as a kiln's controller that both supervises a burner and keeps statistics. It's earliest deadline first with virtual deadlines (EDF-VD).
 
-A *vital* task declares a usual cost and a pessimistic one, and a *routine* task declares one cost. Vital jobs are scheduled by shortened deadlines, which keeps room for them to run long. When one does, the kernel switches to a second queue that has only vital jobs, sheds routine work until the next idle moment, and logs what was shed and why.
+A *vital* task declares a usual cost and a pessimistic one, and a *routine* task declares one cost. Vital jobs are scheduled by shortened deadlines, which keeps room for them to run long. When one does, the kernel switches to a second queue that has only vital jobs, sheds routine work until the next idle moment, and logs what was shed and why. A routine task can be *patient*, and then its jobs get a second chance in spare time.
 
 ## Simulate a set of tasks
 Add the package with `stet add DIR plant/kiln`, where DIR is this folder. Time is in whole ticks of any length, and a job is due one period after its release.
@@ -32,6 +32,44 @@ tick 18: no vital job is left, so routine work resumes after 7 ticks
 ```
 
 Every task is released at tick 0 and then once a period, and the run goes on until all of those jobs have ended. `report.tallies` counts how each task's jobs ended. For a long run, `simulate_into` passes you each event and keeps none. demo/main.stet is a larger example.
+
+## Let patient jobs catch up
+A short overrun can throw away work that there was ample time for. Declare a routine task `patient: true`, and where its job would be shed, it's *put aside* instead, if its deadline is still ahead. It keeps the work that it has done.
+
+```stet
+import plant/kiln { Plan, Task }
+
+fn main() {
+  plan = Plan([
+    Task.vital("flame", period: 10, usual: 1, pessimistic: 8),
+    Task.routine("tally", period: 9, cost: 4, patient: true),
+  ])
+
+  // Flame's second job takes 4 ticks.
+  report = kiln.simulate(plan, until: 20, job => {
+    if job.task == 0 and job.number == 1 { 4 } else { plan.tasks[job.task].usual_cost }
+  })
+
+  for event in report.log { Console.print(event.explain(plan)) }
+  tally = report.tallies[1]
+  Console.print("{tally.finished} finished, of which {tally.caught_up} caught up")
+}
+```
+```text
+tick 11: flame #1 overran its usual 1 tick, so routine work is suspended, with 1 job waiting
+tick 14: tally #1 was put aside after 1 tick of work, because flame #1 overran at tick 11
+tick 14: no vital job is left, so routine work resumes after 3 ticks
+tick 17: tally #1 caught up, with 1 tick to spare
+3 finished, of which 1 caught up
+```
+
+Jobs put aside run only in *spare* time, when no other job is pending, with the earliest deadline first. They give way to any other job at once, so patience costs the other jobs nothing, and doesn't affect which sets are accepted. It's no promise that a job will be done, since one that's put aside ends in one of three ways:
+
+| Event | When |
+|-|-|
+| `caught_up` | It's done by its deadline, or exactly at it. It's tallied as finished, and counts towards the slowest response. |
+| `cut_off` | It has used its whole declared cost, and isn't done. |
+| `shed` | Its deadline has come, and then either time is spare or its task releases the next job. |
 
 ## Drive the kernel yourself
 Use a `Kernel` if jobs come at irregular times, or if you only learn a job's cost by running it. A task is known by its position in the plan.
@@ -65,6 +103,8 @@ fn main() {
 | `advance(ticks, log)` | Time has passed, and the running job, if any, isn't done. |
 | `finish(ticks, log)` | Time has passed, and the running job is done. |
 
+Jobs put aside need no other calls. In spare time `running()` returns one, and its budget is what's left of its cost, or the ticks until its deadline if that's less. `release` may shed the task's previous job, so check which job an event names.
+
 Passing more ticks than the budget, finishing when nothing is running, naming a task that isn't in the plan, or idling past tick 2^63 − 1 is a mistake of the caller's, and panics. A job that reaches the most that its task declared and isn't done is cut off.
 
 ## Which sets are accepted
@@ -77,7 +117,7 @@ These hold for any number of tasks, and any pattern of releases and costs.
 
 **Deadlines**
 - In an accepted set, no vital job is still pending at its real deadline. It ends only when you finish it, or when it has used all of its pessimistic cost. So one that stays within that cost is done in time.
-- A routine job ends by its deadline too, unless an overrun sheds it.
+- A routine job ends by its deadline too, unless an overrun sheds it or puts it aside. No job is ever given a tick after its deadline.
 - The proof includes rounding virtual deadlines down to a tick, and doesn't assume the published theorem for EDF-VD. core/workload.stet has the argument.
 - Once it's made, a kernel doesn't panic or hang if you keep to the rules for its calls, and your `log` doesn't. So its own checks for a late job never fail.
 
@@ -88,30 +128,35 @@ These hold for any number of tasks, and any pattern of releases and costs.
 - Making a plan or a kernel doesn't panic, unless memory or the stack runs out, and making a plan always ends.
 
 **Which job runs**
-- It's the pending job with the earliest virtual deadline, or during an overrun the vital job with the earliest real one. A tie goes to the task that was listed first. There's none only if no job is pending.
+- It's the pending job with the earliest virtual deadline, or during an overrun the vital job with the earliest real one. A tie goes to the task that was listed first. If only jobs put aside are left, it's the one of those with the earliest deadline, with the same rule for a tie. There's none only if there's no job at all.
 - The kernel keeps the plan's costs and periods, and counts ticks against the running job alone.
 - A release is refused exactly when it's within a period of the task's last one, or after tick 2^62 − 1. A refusal changes nothing and logs nothing, and `too_soon` has the tick at which that period ends.
 - A task's jobs are numbered 0, 1, 2 and so on.
 
 **Shedding**
 - Shedding starts exactly when the running job is vital, has used its usual cost, isn't done and has some pessimistic cost left. It stops exactly when the last pending vital job ends.
-- The jobs that are shed are exactly the routine ones that were pending at the switch, or were released before the idle moment. Each is reported once, with the overrun that caused it.
+- The jobs that an overrun sheds or puts aside are exactly the routine ones that were pending at the switch and not already put aside, or were released before the idle moment. Each is reported once, with that overrun.
 - No job leaves the kernel, and shedding never starts or stops, without an event. Each event has the right tick and job, and the number of suspended jobs is exact.
 - A `Report` counts each event for the right task, and keeps all but `finished` in its log.
-- The switch changes neither queue, and no job but the one that overran. Once a kernel is made, only your `log` can allocate.
+- The switch changes no queue, and no job but the one that overran. Once a kernel is made, only your `log` can allocate.
+
+**Patience**
+- A job that an overrun would shed is put aside instead exactly when its task is patient and its deadline is still ahead. It keeps its work, and no vital task is patient.
+- It runs only in spare time, with the budget given above, and ends exactly as the table above says. Its end is reported once, with all of its work, and if it's shed, with the overrun that put it aside. It never waits in spare time once its deadline has come.
+- Catching up costs nobody else anything. Take a second kernel in which no task is patient, and give it the same releases and costs. After every call, the two have the same overrun and the same jobs, with the same work done, but for those put aside. Outside spare time they run the same job, with the same budget.
 
 **Where the proofs stop.** They're about `Plan`, `Kernel` and `Report`, and the ticks that you report. The kernel's own work counts as taking no time, so on a real processor, add it to the costs. The claims about events are on a one-line function, `report`, which is proved to pass each one to the log that it's given.
 
 ## What's only tested
-- **That the switch takes constant time.** One script times it with 4 tasks and with 200,000. Another, which is skipped without valgrind, checks that it runs exactly as many instructions with 4,096 tasks as with 4.
-- That `simulate` and `simulate_into` release each task once a period, give each job the cost that you asked for, and end the jobs of a tick before its releases. They run the proved kernel.
+- **That the switch takes constant time.** One script times it with 4 tasks and with 200,000. Another, which is skipped without valgrind, checks that it runs exactly as many instructions with 4,096 tasks as with 4, and again with 4,096 more whose jobs are put aside.
+- That `simulate` and `simulate_into` release each task once a period, give each job the cost that you asked for, end the jobs of a tick before its releases, and go on until the jobs put aside have ended. They run the proved kernel.
 - That the kernel gives your `log` to `report` and calls it in no other way, and the order of the events at one tick.
 - The log's wording, and how a fraction is printed, reduced and compared.
 
-For 4,107 full sets of two or three small tasks, the tests try every pattern of releases and costs, and check the rules from the events alone. On random sets of up to eight tasks, the kernel and the simulation give the same events as a plain model, and simulations run to the last tick of the clock. A script runs a full set of 5,000 tasks.
+For 4,107 full sets of two or three small tasks, the tests try every pattern of releases and costs, and check the rules from the events alone, both with patient tasks and without. On random sets of up to eight tasks, the kernel and the simulation give the same events as a plain model, patience changes no other job's events, and simulations run to the last tick of the clock. A script runs a full set of 5,000 tasks, with and without patience.
 
 ## Speed
-Releasing or ending a job takes O(log n) for n tasks. The jobs that a switch suspends are reported at the idle moment, for O(log n) each. These times are from bench/main.stet on one core, with periods that share few factors. Each switch is timed in a separate kernel, so the larger sets' times include cache misses.
+Releasing or ending a job takes O(log n) for n tasks. The jobs that a switch suspends are reported at the idle moment, for O(log n) each, and shedding a job that was put aside takes O(log n) too. These times are from bench/main.stet on one core, with no patient tasks, and periods that share few factors. Each switch is timed in a separate kernel, so the larger sets' times include cache misses.
 
 | Tasks | Acceptance | A simulated job | A switch |
 |-:|-:|-:|-:|

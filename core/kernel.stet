@@ -89,7 +89,8 @@ pub type Kernel {
     }
   }
 
-// A task and its latest job. No job outlasts its period, so a task never has two that are pending.
+// A task and its latest job to be queued. Only a suspended job outlasts its period, so a task never
+// has two that are pending. One that's put aside is kept in the backlog.
 type Slot {
   is_vital: Bool,
   is_patient: Bool,
