@@ -69,7 +69,6 @@ proof fn demand_is_only_rates(load: Workload, horizon: Horizon, count: Int) {
     spec at = count - 1
     spec share = load.regime.shares[at]
     demand_is_only_rates(load, horizon, at)
-    prove load.regime.is_exact(share) and not load.is_counted(at, horizon)
 
     // With no job to count, a task needs at most its rate for all the time that's left.
     prove load.demand(at, horizon)
