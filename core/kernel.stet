@@ -480,12 +480,15 @@ fn Kernel.retire(edit self, turn: Turn, ticks: Ticks, is_done: Bool, log: fn(Eve
   proof running_is_safe((old self).workload(), @workload(), task, ticks)
   proof jobs_are_in_time(@workload())
   if @overrun is some(cause) and @vital_queue.is_empty() {
+    // This and the next such step keep the proof that no event is repeated short.
+    prove every report(event, _) returned _ { event.what is :finished | :cut_off }
     shed_suspended(edit @usual_queue, edit @backlog, @slots, @now, cause, log)
     proof empty_queue_has_no_jobs(@slots, @usual_queue)
     @routine_count = 0
     @overrun = none
     prove every at in 0..@slots.size { not @is_ready(at) }
     proof idle_is_safe(@workload())
+    prove every report(event, _) returned _ { event.what is not :resumed(_) }
     report(Event { at: @now, job, what: :resumed(cause) }, log)
   }
 
@@ -610,6 +613,11 @@ fn shed_overdue(edit backlog: Backlog, now: Int, log: fn(Event)) {
     } else {
       backlog.of(task) == (old backlog).of(task)
     }
+  }
+
+  // This follows from the next claim, but it's the form that the proof of `retire` needs.
+  claim before report(event, _) {
+    event.what is :shed(_) and (old backlog).of(event.job.task)?.job == event.job
   }
 
   claim before report(event, _) {
