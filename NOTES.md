@@ -1,7 +1,9 @@
 # Notes
 
 ## Open questions about the spec
-None.
+**Is it acceptable that a task sometimes has to wait after a withdrawal?** The ticket lets it release again at once, with its whole cost. But the ticks that the withdrawn job used aren't given back, so that can break rules 1 and 2. Take vital flame (period 16, both costs 8) and routine count (period 10, cost 5), both released at tick 0. If count is withdrawn and released again at tick 4, it runs until tick 9, and flame is done at 17, a tick late.
+
+The rules outrank the ticket, so where the withdrawn job has held up another, its task is *held*, as the last lines below say. In the example, count is refused as too soon until tick 8. A real car that passes during a hold still goes uncounted. The hold looks at no other job's slack, so it also refuses some releases that would have done no harm. To let every one in, acceptance would have to reserve time for false triggers, or the new job would have to go without a promise of its deadline.
 
 ## Rules that must always hold
 1. In an accepted set, a vital job that stays within its pessimistic cost is done by its real deadline, whatever the other jobs do.
@@ -12,6 +14,8 @@ None.
 6. No job vanishes: each one that's shed is in the log, with the overrun that caused it.
 7. Catching up costs nobody else anything: every job that isn't put aside runs at the same ticks, and ends the same way, as if no task were patient.
 8. A job put aside never runs past its deadline, and ends exactly once, in the log.
+9. A withdrawn job gets no more ticks, and ends exactly once, in the log.
+10. A refused withdrawal changes nothing and logs nothing.
 
 ## Other rules
 - Periods and declared costs are from 1 to 2^62 − 1 ticks, and no job is released after that tick. A job's real cost may be 0, and then it's done as soon as its turn comes.
@@ -29,3 +33,7 @@ None.
 - Time is spare from the moment that the last other job ends. In a simulation, that comes before the releases of the same tick.
 - A job put aside gets no turn at its deadline. So if time is next spare just then, it's shed, even if its real cost is 0.
 - A job put aside that's shed after all names the overrun that put it aside, whatever has overrun since.
+- A routine task's pending job can be withdrawn, unless an overrun is in force or the job is put aside. The task may then release again from the tick after that job's release, unless it's held.
+- A task is held only if another job was waiting when its withdrawn job last ran. Jobs put aside don't count as waiting.
+- A hold lasts for the same share of the period as the job used of its cost, counted from the job's release and rounded up to a tick. So it never outlasts the period.
+- A hold is over as soon as time is spare or an overrun starts, which may be before the tick that `too_soon` named.
