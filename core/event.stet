@@ -18,6 +18,8 @@ pub type Happening =
   | caught_up
   // The job was stopped, since it had used the most that its task declared and wasn't done.
   | cut_off
+  // The routine job was taken back by the kernel's caller.
+  | withdrawn
   // The job overran, and the kernel has switched to running only vital jobs.
   | overran(Overrun)
   // The routine job will never be done, because of this overrun.
@@ -38,6 +40,7 @@ pub fn Event.explain(self, plan: Plan) -> Text {
       "{name} caught up, with {spare} to spare"
     }
     :cut_off => "{name} was cut off: it wasn't done in {used}, the most that its task declared"
+    :withdrawn => "{name} was withdrawn after {used} of work"
     :overran(overrun) => {
       waiting = overrun.suspended.with_noun("job", "jobs")
       "{name} overran its usual {used}, so routine work is suspended, with {waiting} waiting"

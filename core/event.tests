@@ -40,6 +40,13 @@ test "a job that caught up says how long it had left" {
     == "tick 51: tally #8 caught up, with 0 ticks to spare"
 }
 
+test "a withdrawn job's line gives its work, even in the tick of its release" {
+  expect explained(46, tally(46, 0), :withdrawn)
+    == "tick 46: tally #8 was withdrawn after 0 ticks of work"
+  expect explained(48, tally(46, 1), :withdrawn)
+    == "tick 48: tally #8 was withdrawn after 1 tick of work"
+}
+
 test "the other events have lines too" {
   expect explained(45, flame, :finished)
     == "tick 45: flame #2 finished in 4 ticks, with 15 to spare"

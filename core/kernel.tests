@@ -24,6 +24,7 @@ fn line(event: Event) -> Text {
     :finished => "finished"
     :caught_up => "caught up"
     :cut_off => "cut off"
+    :withdrawn => "withdrawn"
     :overran(overrun) => "suspended {overrun.suspended}"
     :shed(cause) => "shed for {cause.at}"
     :put_aside(cause) => "put aside for {cause.at}"

@@ -10,6 +10,7 @@ pub data Tally {
   caught_up: Int = 0,
   cut_off: Int = 0,
   shed: Int = 0,
+  withdrawn: Int = 0,
   slowest_response: Int = 0,
 }
 
@@ -43,6 +44,7 @@ pub fn Report.record(edit self, event: Event) {
       and later.caught_up == earlier.caught_up + Int(is_own and event.what is :caught_up)
       and later.cut_off == earlier.cut_off + Int(is_own and event.what is :cut_off)
       and later.shed == earlier.shed + Int(is_own and event.what is :shed(_))
+      and later.withdrawn == earlier.withdrawn + Int(is_own and event.what is :withdrawn)
       and later.slowest_response == max(earlier.slowest_response, response)
   }
 
@@ -56,6 +58,7 @@ pub fn Report.record(edit self, event: Event) {
     }
     :cut_off => tally.cut_off += 1
     :shed(_) => tally.shed += 1
+    :withdrawn => tally.withdrawn += 1
     :overran(_) | :put_aside(_) | :resumed(_) => {}
   }
 

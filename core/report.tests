@@ -12,3 +12,11 @@ test "catching up is tallied as finishing, being put aside isn't tallied, and bo
   expect report.tallies == [Tally { finished: 1, caught_up: 1, slowest_response: 8 }]
   expect report.log == [put_aside, caught_up]
 }
+
+test "a withdrawal is logged, and tallied in no other way" {
+  var report = Report(Plan([Task.routine("tally", 9, 4)]))
+  job = Job { task: 0, number: 1, released: 9, deadline: 18, ticks_used: 2 }
+  withdrawn = Event { at: 14, job, what: :withdrawn }
+  report.record(withdrawn)
+  expect report.tallies == [Tally { withdrawn: 1 }] and report.log == [withdrawn]
+}

@@ -79,6 +79,7 @@ fn Onlooker.hear(edit self, tasks: [Task], event: Event) {
       @overrun_at = none
     }
     :caught_up => panic("it was never put aside")
+    :withdrawn => panic("nothing withdraws a job")
   }
 }
 
