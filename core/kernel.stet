@@ -121,6 +121,19 @@ pub ReleaseError is Shown {
   }
 }
 
+// Why a job wasn't withdrawn. If several apply, it's the first.
+pub type WithdrawError = vital | suspended | no_job
+
+pub WithdrawError is Shown {
+  fn text(self) -> Text {
+    match self {
+      :vital => "a vital job can't be withdrawn"
+      :suspended => "routine work is suspended"
+      :no_job => "the task has no job to withdraw"
+    }
+  }
+}
+
 // Starts idle, at tick 0. This is the only call that allocates.
 pub fn Kernel.new(plan: Plan) -> Kernel {
   claim never panics
@@ -322,6 +335,23 @@ pub fn Kernel.release(edit self, task: Size, log: fn(Event)) -> ignorable Job fa
   proof count_changes_at(old @slots, old @usual_queue, @slots, @usual_queue, task)
   proof release_is_safe((old self).workload(), @workload(), task)
   proof jobs_are_in_time(@workload())
+  job
+}
+
+// Ends a routine task's pending job now, and returns it. If that fails, nothing changes.
+pub fn Kernel.withdraw(edit self, task: Size, log: fn(Event)) -> ignorable Job fails WithdrawError {
+  require task < @slots.size
+
+  edit slot = @slots[task]
+  if slot.is_vital { fail :vital }
+  if @overrun is not none { fail :suspended }
+  if not @usual_queue.has(task) { fail :no_job }
+
+  job = slot.job
+  @usual_queue.remove(task)
+  @routine_count -= 1
+  report(Event { at: @now, job, what: :withdrawn }, log)
+  if @usual_queue.is_empty() { shed_overdue(edit @backlog, @now, log) }
   job
 }
 

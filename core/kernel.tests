@@ -38,6 +38,10 @@ fn Bench.release(edit self, tasks: [Size]) {
   for task in tasks { @kernel.release(task, event => @lines.push(line(event))) }
 }
 
+fn Bench.withdraw(edit self, task: Size) {
+  @kernel.withdraw(task, event => @lines.push(line(event)))
+}
+
 fn Bench.advance(edit self, ticks: Ticks) {
   @kernel.advance(ticks, event => @lines.push(line(event)))
 }
@@ -197,4 +201,24 @@ test "after the switch, vital jobs go by their real deadlines" {
 test "a refused release says when the task can be released" {
   expect "{ReleaseError.too_soon(5)}" == "the task's period isn't over until tick 5"
   expect "{ReleaseError.clock_ran_out}" == "no job can be released after tick {max_ticks}"
+}
+
+test "a refused withdrawal changes nothing and logs nothing" {
+  var bench = Bench()
+  bench.release([flame, trend])
+  before = bench.state()
+  expect bench.withdraw(flame) fails :vital
+  expect bench.withdraw(tally) fails :no_job
+  expect bench.state() == before and bench.lines == []
+
+  bench.advance(4)
+  overrun = bench.state()
+  expect bench.withdraw(trend) fails :suspended
+  expect bench.state() == overrun and bench.lines == ["4 flame#0 suspended 1 after 4"]
+}
+
+test "a refused withdrawal says why" {
+  expect "{WithdrawError.vital}" == "a vital job can't be withdrawn"
+  expect "{WithdrawError.suspended}" == "routine work is suspended"
+  expect "{WithdrawError.no_job}" == "the task has no job to withdraw"
 }

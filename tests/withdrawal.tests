@@ -1,0 +1,110 @@
+// Jobs that are withdrawn from a kernel that's driven by hand.
+
+import kiln { Job, Kernel, Plan, Report, Task, Ticks }
+import sim
+import tasks
+
+const flame = 0
+const count = 1
+const gas = 2
+
+// A kernel, and a report of all its events.
+type Bench { plan: Plan, kernel: Kernel, report: Report }
+
+fn Bench.new(set: [Task]) -> Bench {
+  plan = Plan(set)
+  Bench { plan, kernel: Kernel(plan), report: Report(plan) }
+}
+
+fn usual_bench() -> Bench {
+  Bench([Task.vital("flame", 20, 4, 10), Task.routine("count", 25, 5), Task.routine("gas", 50, 8)])
+}
+
+fn Bench.release(edit self, task: Size) -> ignorable Job {
+  @kernel.release(task, event => @report.record(event))
+}
+
+fn Bench.withdraw(edit self, task: Size) -> ignorable Job {
+  @kernel.withdraw(task, event => @report.record(event))
+}
+
+fn Bench.advance(edit self, ticks: Ticks) { @kernel.advance(ticks, event => @report.record(event)) }
+
+fn Bench.finish(edit self, ticks: Ticks) { @kernel.finish(ticks, event => @report.record(event)) }
+
+fn Bench.is_to_run(self, task: Int, number: Int, budget: Int) -> Bool {
+  @kernel.running() is some(turn)
+    and (turn.job.task, turn.job.number, turn.budget) == (task, number, budget)
+}
+
+fn Bench.lines(self) -> List<Text> { @report.log.map(event => event.explain(@plan)) }
+
+fn count_job(number: Int, released: Int, deadline: Int, ticks_used: Int = 0) -> Job {
+  Job { task: count, number, released, deadline, ticks_used }
+}
+
+test "a running job that's withdrawn gives way to the next" {
+  var bench = usual_bench()
+  bench.release(count)
+  bench.release(gas)
+  bench.advance(2)
+  expect bench.withdraw(count) == count_job(0, released: 0, deadline: 25, ticks_used: 2)
+  expect bench.lines() == ["tick 2: count #0 was withdrawn after 2 ticks of work"]
+  expect bench.is_to_run(gas, number: 0, budget: 8)
+  bench.finish(8)
+  expect bench.kernel.running() is none
+  bench.advance(15)
+  expect bench.release(count) == count_job(1, released: 25, deadline: 50)
+}
+
+test "a withdrawal is refused for the first reason that applies" {
+  var bench = usual_bench()
+  expect bench.withdraw(flame) fails :vital
+  expect bench.withdraw(count) fails :no_job
+  bench.release(flame)
+  bench.release(count)
+  bench.advance(4)
+  expect bench.withdraw(flame) fails :vital
+  expect bench.withdraw(count) fails :suspended
+  expect bench.withdraw(gas) fails :suspended
+  bench.finish(2)
+  expect bench.lines() == [
+    "tick 4: flame #0 overran its usual 4 ticks, so routine work is suspended, with 1 job waiting",
+    "tick 6: count #0 was shed after 0 ticks of work, because flame #0 overran at tick 4",
+    "tick 6: no vital job is left, so routine work resumes after 2 ticks",
+  ]
+}
+
+test "a job put aside can't be withdrawn, and is shed if a withdrawal leaves time spare too late" {
+  var bench = Bench([
+    Task.vital("flame", 20, 1, 10),
+    Task.routine("count", 20, 6),
+    Task.routine("gas", 8, 3, patient: true),
+  ])
+
+  bench.release(flame)
+  bench.advance(1)
+  expect bench.release(gas).deadline == 9
+  bench.finish(6)
+  expect bench.withdraw(gas) fails :no_job
+  expect bench.is_to_run(gas, number: 0, budget: 2)
+  bench.advance(1)
+  bench.release(count)
+  bench.advance(2)
+  earlier = bench.lines().size
+  bench.withdraw(count)
+  expect bench.lines()[earlier..] == [
+    "tick 10: count #0 was withdrawn after 2 ticks of work",
+    "tick 10: gas #0 was shed after 1 tick of work, because flame #0 overran at tick 1",
+  ]
+
+  expect bench.kernel.running() is none
+}
+
+test "naming a task that isn't in the plan is the caller's mistake" {
+  sim.allow_panics(1)
+  expect tasks.isolated(() => {
+    var bench = usual_bench()
+    bench.withdraw(3)
+  }) fails tasks.StopReport { .. }
+}
