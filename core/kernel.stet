@@ -7,6 +7,9 @@
 //
 // A patient job that would be shed goes to the backlog instead. Its jobs only run when neither
 // queue has one to offer, so they can't hold up another job, and the switch needn't look at them.
+//
+// A withdrawal lets a task release again early, but can't give back the ticks that its job used. If
+// those held up another job, the task is held until its share of the processor has covered them.
 
 part kernel_terms, kernel_proofs
 
@@ -33,6 +36,8 @@ pub type Kernel {
   backlog: Backlog,
   // How many routine jobs are in the usual queue, so that the switch needn't count them.
   routine_count: Int = 0,
+  // The last tick at which time became spare. No job is behind then, so every hold is over.
+  spare_at: Int = 0,
   // The plan's exact loads, which only proofs read.
   regime: ProofOnly<Regime>,
 }
@@ -100,7 +105,12 @@ type Slot {
   pessimistic_cost: Span,
   job: Job,
   release_count: Int = 0,
+  // When the latest job is due, or if it was withdrawn, the tick after its release.
   earliest_release: Int = 0,
+  // Whether another job was waiting when this routine one last ran.
+  has_held_up: Bool = false,
+  // When the task's last hold ends, unless it's lifted sooner.
+  held_until: Int = 0,
 } where usual_cost <= pessimistic_cost and (is_vital or usual_cost == pessimistic_cost)
   claim @virtual_deadline <= @period and (@is_vital or @virtual_deadline == @period)
   claim not (@is_vital and @is_patient)
@@ -109,7 +119,8 @@ type Slot {
 // The job that should be running, and the most ticks that it may run before the kernel is told.
 pub data Turn { job: Job, budget: Int }
 
-// Why a job wasn't released. `too_soon` has the earliest time at which it can be.
+// Why a job wasn't released. `too_soon` has the earliest time at which it can be, though a hold
+// after a withdrawal may be lifted before then.
 pub type ReleaseError = too_soon(Int) | clock_ran_out
 
 pub ReleaseError is Shown {
@@ -304,14 +315,16 @@ pub fn Kernel.release(edit self, task: Size, log: fn(Event)) -> ignorable Job fa
     }
   }
 
-  edit slot = @slots[task]
-  if @now < slot.earliest_release { fail :too_soon(slot.earliest_release) }
+  next_release = @next_release(task)
+  if @now < next_release { fail :too_soon(next_release) }
   if @now > max_ticks { fail :clock_ran_out }
 
+  edit slot = @slots[task]
   deadline = @now + slot.period
   job = Job { task, number: slot.release_count, released: @now, deadline, ticks_used: 0 }
   slot.release_count += 1
   slot.earliest_release = deadline
+  slot.has_held_up = false
 
   // The task's last job is due by now, so it's too late for that one to catch up.
   if slot.is_patient and @backlog.remove(task) is some(aside) {
@@ -338,7 +351,18 @@ pub fn Kernel.release(edit self, task: Size, log: fn(Event)) -> ignorable Job fa
   job
 }
 
-// Ends a routine task's pending job now, and returns it. If that fails, nothing changes.
+// The first tick at which a task may release a job, as things stand. An overrun lifts a hold, since
+// a routine job that's released then takes no time from another.
+fn Kernel.next_release(self, task: Size) -> Int {
+  slot = @slots[task]
+  is_held = slot.earliest_release < slot.held_until
+    and @spare_at < slot.earliest_release
+    and @overrun is none
+  if is_held { slot.held_until } else { slot.earliest_release }
+}
+
+// Ends a routine task's pending job now, and returns it. The task needn't wait out the period, but
+// it's held for a part of it if the job has held up another. If this fails, nothing changes.
 pub fn Kernel.withdraw(edit self, task: Size, log: fn(Event)) -> ignorable Job fails WithdrawError {
   require task < @slots.size
 
@@ -348,11 +372,24 @@ pub fn Kernel.withdraw(edit self, task: Size, log: fn(Event)) -> ignorable Job f
   if not @usual_queue.has(task) { fail :no_job }
 
   job = slot.job
+  slot.earliest_release = job.released + 1
+  slot.held_until = if slot.has_held_up { slot.end_of_hold() } else { 0 }
   @usual_queue.remove(task)
   @routine_count -= 1
   report(Event { at: @now, job, what: :withdrawn }, log)
-  if @usual_queue.is_empty() { shed_overdue(edit @backlog, @now, log) }
+  if @usual_queue.is_empty() {
+    @spare_at = @now
+    shed_overdue(edit @backlog, @now, log)
+  }
+
   job
+}
+
+// The first tick by which as much of the period has passed as the job has used of its cost. Were
+// the task to release sooner, it would take more of the processor than its set was accepted with.
+fn Slot.end_of_hold(self) -> Int {
+  wait = @period.mul_div(@job.ticks_used, @usual_cost, :ceiling)
+  @job.released + (wait else panic("a job is within its cost"))
 }
 
 // Says that some ticks have passed, and that the running job, if there is one, isn't done.
@@ -466,8 +503,12 @@ fn Kernel.charge(edit self, turn: Turn, ticks: Ticks) -> Overrun? {
   claim never frees
 
   @now += ticks
-  edit job = @slots[turn.job.task].job
-  job.ticks_used += ticks
+  edit slot = @slots[turn.job.task]
+  slot.job.ticks_used += ticks
+  if not slot.is_vital and ticks > 0 {
+    slot.has_held_up = @routine_count > 1 or not @vital_queue.is_empty()
+  }
+
   proof count_changes_at(old @slots, old @usual_queue, @slots, @usual_queue, turn.job.task)
   spec charged = @workload()
   proof running_is_safe((old self).workload(), charged, turn.job.task, ticks)
@@ -475,7 +516,7 @@ fn Kernel.charge(edit self, turn: Turn, ticks: Ticks) -> Overrun? {
   if ticks < turn.budget { return none }
 
   // This is the whole switch. From here on, `running` reads the vital queue.
-  overrun = Overrun { at: @now, job, suspended: @routine_count }
+  overrun = Overrun { at: @now, job: slot.job, suspended: @routine_count }
   @overrun = overrun
   proof switch_is_safe(charged, @workload())
   proof jobs_are_in_time(@workload())
@@ -523,6 +564,7 @@ fn Kernel.retire(edit self, turn: Turn, ticks: Ticks, is_done: Bool, log: fn(Eve
   }
 
   if @overrun is none and @usual_queue.is_empty() {
+    @spare_at = @now
     prove has_shed_none_of(@backlog)
     shed_overdue(edit @backlog, @now, log)
   }

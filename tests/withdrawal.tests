@@ -1,6 +1,6 @@
 // Jobs that are withdrawn from a kernel that's driven by hand.
 
-import kiln { Job, Kernel, Plan, Report, Task, Ticks }
+import kiln { Job, Kernel, Plan, Report, Tally, Task, Ticks }
 import sim
 import tasks
 
@@ -43,6 +43,34 @@ fn count_job(number: Int, released: Int, deadline: Int, ticks_used: Int = 0) -> 
   Job { task: count, number, released, deadline, ticks_used }
 }
 
+test "a task whose waiting job is withdrawn may release again, and a period counts from there" {
+  var bench = usual_bench()
+  bench.release(flame)
+  bench.release(count)
+  bench.advance(2)
+  bench.withdraw(count)
+  expect bench.is_to_run(flame, number: 0, budget: 2)
+  bench.advance(1)
+  expect bench.release(count) == count_job(1, released: 3, deadline: 28)
+  expect bench.release(count) fails :too_soon(28)
+  bench.finish(1)
+  expect bench.is_to_run(count, number: 1, budget: 5)
+  bench.finish(5)
+  expect bench.lines() == ["tick 2: count #0 was withdrawn after 0 ticks of work"]
+  expect bench.report.tallies[count] == Tally { finished: 1, withdrawn: 1, slowest_response: 6 }
+}
+
+test "a task never releases twice in one tick" {
+  var bench = usual_bench()
+  bench.release(count)
+  bench.withdraw(count)
+  expect bench.kernel.running() is none
+  expect bench.release(count) fails :too_soon(1)
+  expect bench.withdraw(count) fails :no_job
+  bench.advance(1)
+  expect bench.release(count) == count_job(1, released: 1, deadline: 26)
+}
+
 test "a running job that's withdrawn gives way to the next" {
   var bench = usual_bench()
   bench.release(count)
@@ -71,6 +99,23 @@ test "a withdrawal is refused for the first reason that applies" {
   expect bench.lines() == [
     "tick 4: flame #0 overran its usual 4 ticks, so routine work is suspended, with 1 job waiting",
     "tick 6: count #0 was shed after 0 ticks of work, because flame #0 overran at tick 4",
+    "tick 6: no vital job is left, so routine work resumes after 2 ticks",
+  ]
+}
+
+test "a later overrun doesn't count a withdrawn job as waiting" {
+  var bench = usual_bench()
+  for task in [flame, count, gas] { bench.release(task) }
+  bench.advance(1)
+  bench.withdraw(count)
+  bench.advance(3)
+  bench.release(count)
+  bench.finish(2)
+  expect bench.lines() == [
+    "tick 1: count #0 was withdrawn after 0 ticks of work",
+    "tick 4: flame #0 overran its usual 4 ticks, so routine work is suspended, with 1 job waiting",
+    "tick 4: count #1 was shed on release, because flame #0 overran at tick 4",
+    "tick 6: gas #0 was shed after 0 ticks of work, because flame #0 overran at tick 4",
     "tick 6: no vital job is left, so routine work resumes after 2 ticks",
   ]
 }
@@ -107,4 +152,74 @@ test "naming a task that isn't in the plan is the caller's mistake" {
     var bench = usual_bench()
     bench.withdraw(3)
   }) fails tasks.StopReport { .. }
+}
+
+// Released again at tick 4, count would run until tick 9, and flame until 17.
+test "a task is held where releasing it at once would make another job late" {
+  other = each(Task.vital("flame", 16, 8, 8), Task.routine("flame", 16, 8))
+  var bench = Bench([other, Task.routine("count", 10, 5)])
+  bench.release(flame)
+  bench.release(count)
+  bench.advance(4)
+  bench.withdraw(count)
+  expect bench.release(count) fails :too_soon(8)
+  bench.advance(3)
+  expect bench.release(count) fails :too_soon(8)
+  bench.advance(1)
+  expect bench.release(count) == count_job(1, released: 8, deadline: 18)
+  bench.finish(4)
+  bench.finish(5)
+  expect bench.report.tallies[flame] == Tally { finished: 1, slowest_response: 12 }
+  expect bench.report.tallies[count] == Tally { finished: 1, withdrawn: 1, slowest_response: 9 }
+}
+
+test "a job that held up no other leaves no hold, even if one has come since" {
+  var bench = usual_bench()
+  bench.release(count)
+  bench.advance(4)
+  if each(false, true) {
+    bench.release(gas)
+    bench.advance(0)
+  }
+
+  bench.withdraw(count)
+  expect bench.release(count) == count_job(1, released: 4, deadline: 29)
+  expect bench.is_to_run(count, number: 1, budget: 5)
+}
+
+// Count has run for 4 ticks while gas waited, so it's held until tick 20.
+fn with_count_held() -> Bench {
+  var bench = usual_bench()
+  bench.release(count)
+  bench.release(gas)
+  bench.advance(4)
+  bench.withdraw(count)
+  expect bench.release(count) fails :too_soon(20)
+  bench
+}
+
+test "a hold is over for good once time has been spare" {
+  var bench = with_count_held()
+  if each(false, true) { bench.finish(0) } else { bench.withdraw(gas) }
+  bench.release(flame)
+  expect bench.release(count) == count_job(1, released: 4, deadline: 29)
+}
+
+test "a hold is over once an overrun starts" {
+  var bench = with_count_held()
+  bench.release(flame)
+  bench.advance(4)
+  bench.release(count)
+  expect bench.lines().last()
+    == "tick 8: count #1 was shed on release, because flame #0 overran at tick 8"
+}
+
+test "a hold is rounded up, and exact for the longest periods" {
+  longest = (1 << 62) - 1
+  var bench = Bench([Task.routine("a", longest, 1), Task.routine("count", longest - 1, 1 << 61)])
+  bench.release(0)
+  bench.release(count)
+  bench.advance((1 << 60) + 1)
+  bench.withdraw(count)
+  expect bench.release(count) fails :too_soon(until) and until == (1 << 61) + 1
 }
