@@ -21,16 +21,26 @@ fn finish_empty_jobs(edit kernel: Kernel, costs: [Int], edit events: List<Event>
   }
 }
 
-test "the kernel agrees with the model, when jobs are released at any time" (seed: u64) {
+test "the kernel agrees with the model, when jobs come and go at any time" (seed: u64) {
+  withdraws = each(false, true)
   var rng = random.new(seed)
   tasks = sets.tight_set(edit rng)
   var kernel = Kernel(Plan(tasks)), events = List<Event>(), costs = List.filled(tasks.size, 0)
   var plain = Model(tasks, model.virtual_deadlines(tasks) else panic("the set is accepted"))
   for _ in 0..200 {
     for at, task in tasks {
+      if withdraws and rng.below(6) == 0 {
+        if plain.withdraw(at) is some(reason) {
+          expect kernel.withdraw(at, event => events.push(event)) fails error and error == reason
+        } else {
+          kernel.withdraw(at, event => events.push(event))
+        }
+      }
+
       if rng.below(4) == 0 { continue }
-      if not plain.may_release(at) {
-        expect kernel.release(at, event => events.push(event)) fails :too_soon(_)
+      if kernel.now < plain.next_release(at) {
+        expect kernel.release(at, event => events.push(event)) fails :too_soon(earliest)
+          and earliest == plain.next_release(at)
         continue
       }
 
@@ -83,6 +93,7 @@ test "a simulation agrees with the model, and accounts for every job" (seed: u64
   expect report.log == events.filter(event => event.what is not :finished)
   for at, tally in report.tallies {
     expect tally.finished + tally.cut_off + tally.shed == Int(until).ceil_div(tasks[at].period)
+    expect tally.withdrawn == 0
     expect tally.caught_up
       == events.count(event => event.job.task == at and event.what is :caught_up)
     expect tally.slowest_response <= tasks[at].period

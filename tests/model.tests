@@ -1,7 +1,7 @@
 // A slow, plain scheduler, written from the spec. It has one list of jobs, searches it at every
 // tick, and shares no code with the package.
 
-import kiln { Event, Happening, Job, Overrun, Task }
+import kiln { Event, Happening, Job, Overrun, Task, WithdrawError }
 
 // Returns each task's virtual deadline, or none if the set isn't accepted. The product of the
 // periods has to be below 2^50.
@@ -22,7 +22,7 @@ pub fn virtual_deadlines(tasks: [Task]) -> List<Int>? {
   tasks.map(task => if task.is_vital { Int(usual * task.period / spare) } else { Int(task.period) })
 }
 
-data Pending { job: Job, cost: Int, put_aside_by: Overrun? = none }
+data Pending { job: Job, cost: Int, put_aside_by: Overrun? = none, has_held_up: Bool = false }
 
 pub type Model {
   tasks: List<Task>,
@@ -30,6 +30,9 @@ pub type Model {
   now: Int = 0,
   pending: List<Pending> = [],
   released: List<Job> = [],
+  withdrawn: List<Job> = [],
+  // The withdrawn jobs that held up another, since time was last spare or an overrun was in force.
+  holds: List<Job> = [],
   overrun: Overrun? = none,
   pub readonly events: List<Event> = [],
 }
@@ -38,8 +41,33 @@ pub fn Model.new(tasks: [Task], virtual_deadlines: [Int]) -> Model {
   Model { tasks, virtual_deadlines }
 }
 
-pub fn Model.may_release(self, task: Size) -> Bool {
-  @released.all(job => job.task != task or job.deadline <= @now)
+// The tick before which a task may not release a job.
+pub fn Model.next_release(self, task: Size) -> Int {
+  last = @released.last_where(job => job.task == task) else return 0
+  job = @withdrawn.first_where(job => job.task == task and job.number == last.number)
+    else return last.deadline
+
+  var wait = 1
+  while @holds.has(job) and wait * @tasks[task].usual_cost < job.ticks_used * @tasks[task].period {
+    wait += 1
+  }
+
+  job.released + wait
+}
+
+// Withdraws a task's job, or returns why it can't.
+pub fn Model.withdraw(edit self, task: Size) -> WithdrawError? {
+  if @tasks[task].is_vital { return :vital }
+  if @overrun is not none { return :suspended }
+  at = @pending.find_where(other => other.job.task == task and other.put_aside_by is none)
+    else return :no_job
+
+  ended = @pending.remove(at)
+  @withdrawn.push(ended.job)
+  if ended.has_held_up { @holds.push(ended.job) }
+  @events.push(Event { at: @now, job: ended.job, what: :withdrawn })
+  @tidy_up()
+  none
 }
 
 pub fn Model.release(edit self, task: Size, cost: Int) {
@@ -84,6 +112,7 @@ pub fn Model.tick(edit self) -> Int? {
   at = try @first()
   task = @pending[at].job.task
   @pending[at].job.ticks_used += 1
+  @pending[at].has_held_up = @ordinary_count() > 1
   @settle(at)
   @finish_empty_jobs()
   task
@@ -98,7 +127,7 @@ fn Model.finish_empty_jobs(edit self) {
 
 // Works out what follows from the time that a pending job has had.
 fn Model.settle(edit self, at: Int) {
-  Pending { job, cost, put_aside_by } = @pending[at]
+  Pending { job, cost, put_aside_by, has_held_up: _ } = @pending[at]
   task = @tasks[job.task]
   if job.ticks_used == cost or job.ticks_used == task.pessimistic_cost {
     _ = @pending.remove(at)
@@ -123,7 +152,12 @@ fn Model.settle(edit self, at: Int) {
     @events.push(Event { at: @now, job, what: :resumed(cause) })
   }
 
+  @tidy_up()
+}
+
+fn Model.tidy_up(edit self) {
   if @ordinary_count() == 0 { @give_up_on(_ => true) }
+  if @ordinary_count() == 0 or @overrun is not none { @holds.clear() }
 }
 
 // How many pending jobs haven't been put aside.
