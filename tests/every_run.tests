@@ -1,5 +1,6 @@
-// Tries everything that can happen to small sets: every time at which each job can be released, and
-// every cost that it can have, for ever. The rules are checked from the events alone.
+// Tries everything that can happen to small sets: every time at which each job can be released or
+// withdrawn, and every cost that it can have, for ever. The rules are checked from the events
+// alone.
 
 import kiln { Event, Job, Kernel, Plan, Task }
 import ./model
@@ -12,6 +13,9 @@ type Onlooker {
   pending: List<Job?>,
   earliest_release: List<Int>,
   release_counts: List<Int>,
+  // Whether another job was waiting when each task's job last ran, and when each hold ends.
+  has_held_up: List<Bool>,
+  held_until: List<Int>,
   overrun_at: Int? = none,
   // Routine jobs that were pending at the switch, and haven't been reported as shed or put aside.
   suspended: List<Job> = [],
@@ -79,7 +83,19 @@ fn Onlooker.hear(edit self, tasks: [Task], event: Event) {
       @overrun_at = none
     }
     :caught_up => panic("it was never put aside")
-    :withdrawn => panic("nothing withdraws a job")
+    :withdrawn => {
+      expect @pending[job.task] == job and not task.is_vital and @overrun_at is none
+      @pending[job.task] = none
+      @earliest_release[job.task] = job.released + 1
+      if @has_held_up[job.task] {
+        wait = (job.ticks_used * task.period).ceil_div(task.usual_cost)
+        @held_until[job.task] = job.released + wait
+      }
+    }
+  }
+
+  if @is_spare() or @overrun_at is not none {
+    for edit tick in @held_until { tick = 0 }
   }
 }
 
@@ -88,13 +104,26 @@ fn World.successors(self, tasks: [Task]) -> List<World> {
   now = @kernel.now
   var worlds = List<World>()
   for at, task in tasks {
+    if not task.is_vital and @seen.pending[at] is not none {
+      var next = copy self
+      next.kernel.withdraw(at, event => next.seen.hear(tasks, event))
+      expect next.seen.pending[at] is none
+      worlds.push(next)
+    }
+
     if now < @seen.earliest_release[at] { continue }
     var next = copy self
+    if now < @seen.held_until[at] {
+      expect next.kernel.release(at, _ => {}) fails :too_soon(tick) and tick == @seen.held_until[at]
+      continue
+    }
+
     number = @seen.release_counts[at]
     deadline = now + task.period
     next.seen.pending[at] = Job { task: at, number, released: now, deadline, ticks_used: 0 }
     next.seen.earliest_release[at] = deadline
     next.seen.release_counts[at] += 1
+    next.seen.has_held_up[at] = false
     next.kernel.release(at, event => next.seen.hear(tasks, event))
     expect next.seen.aside.all(aside => aside.job.task != at or aside.job.number == number)
     worlds.push(next)
@@ -124,6 +153,7 @@ fn World.successors(self, tasks: [Task]) -> List<World> {
       aside.job.ticks_used += 1
     } else {
       next.seen.pending[turn.job.task] = Job { ..turn.job, ticks_used: turn.job.ticks_used + 1 }
+      next.seen.has_held_up[turn.job.task] = @seen.pending.count(job => job is not none) > 1
     }
 
     if is_done {
@@ -145,6 +175,10 @@ fn World.summary(self, tasks: [Task]) -> List<Int> {
     parts.push(max(@seen.earliest_release[at] - @kernel.now, 0))
     parts.push(job?.ticks_used else -1)
     parts.push(@seen.suspended.count(other => other.task == at))
+    if tasks[at].is_vital { continue }
+
+    parts.push(Int(job is not none and @seen.has_held_up[at]))
+    parts.push(max(@seen.held_until[at] - @kernel.now, 0))
     if not tasks[at].is_patient { continue }
 
     in_time =
@@ -161,6 +195,8 @@ fn try_every_run(tasks: [Task]) {
     pending: List<Job?>.filled(tasks.size, none),
     earliest_release: List.filled(tasks.size, 0),
     release_counts: List.filled(tasks.size, 0),
+    has_held_up: List.filled(tasks.size, false),
+    held_until: List.filled(tasks.size, 0),
   }
 
   var waiting: List<World> = [World { kernel: Kernel(Plan(tasks)), seen }]
