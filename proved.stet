@@ -14,6 +14,7 @@ pub fn make_every_call(edit kernel: Kernel, task: Size, ticks: Ticks) {
   claim terminates
 
   kernel.release(task, _ => {})
+  kernel.withdraw(task, _ => {})
   kernel.advance(ticks, _ => {})
   kernel.finish(ticks, _ => {})
 }
@@ -25,6 +26,13 @@ pub fn release_any_task(edit kernel: Kernel, task: Size) {
   claim never panics
 
   kernel.release(task, _ => {})
+}
+
+pub fn withdraw_any_task(edit kernel: Kernel, task: Size) {
+  proved require task < kernel.task_count()
+  claim never panics
+
+  kernel.withdraw(task, _ => {})
 }
 
 pub fn advance_within_budget(edit kernel: Kernel, ticks: Ticks) {
@@ -80,6 +88,14 @@ pub fn release_in_both(edit kernel: Kernel, edit plain: Kernel, task: Size) {
 
   _ = kernel.release(task, _ => {}) catch _ {}
   _ = plain.release(task, _ => {}) catch _ {}
+}
+
+pub fn withdraw_in_both(edit kernel: Kernel, edit plain: Kernel, task: Size) {
+  proved require kernel.is_like(plain)
+  claim kernel.is_like(plain)
+
+  _ = kernel.withdraw(task, _ => {}) catch _ {}
+  _ = plain.withdraw(task, _ => {}) catch _ {}
 }
 
 // While a job put aside runs in one, the other is idle.

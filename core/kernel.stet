@@ -21,7 +21,7 @@ import ./regime { Regime, Share }
 import ./task { Span, Task, Ticks, max_ticks }
 import ./workload {
   Progress, Workload, idle_is_safe, jobs_are_in_time, release_is_safe, running_is_safe,
-  switch_is_safe,
+  switch_is_safe, withdrawal_is_safe,
 }
 
 pub type Kernel {
@@ -65,7 +65,7 @@ pub type Kernel {
     if @is_ready(at) { @is_under_way(at) }
   }
   claim @routine_count == routine_jobs(@slots, @usual_queue)
-  claim @now >= 0
+  claim 0 <= @spare_at <= @now
 
   // Routine work is never shed while the processor is idle.
   claim if @overrun is not none {
@@ -86,11 +86,16 @@ pub type Kernel {
       and every at, slot in @slots { slot.declares_same((old @slots)[at]) }
   }
 
-  // Only a release moves the time or the number of a task's next one.
+  // Only a release moves the number of a task's next job, and only that or a withdrawal sets its
+  // time.
   claim every method except [release] {
+    every at, slot in old @slots { @slots.get(at)?.release_count == slot.release_count }
+  }
+
+  claim every method except [release, withdraw] {
     every at, slot in old @slots {
       @slots.get(at)?.earliest_release == slot.earliest_release
-        and @slots.get(at)?.release_count == slot.release_count
+        and @slots.get(at)?.held_until == slot.held_until
     }
   }
 
@@ -109,12 +114,13 @@ type Slot {
   earliest_release: Int = 0,
   // Whether another job was waiting when this routine one last ran.
   has_held_up: Bool = false,
-  // When the task's last hold ends, unless it's lifted sooner.
+  // If that withdrawal left the task held, when the hold ends, unless it's lifted sooner.
   held_until: Int = 0,
 } where usual_cost <= pessimistic_cost and (is_vital or usual_cost == pessimistic_cost)
   claim @virtual_deadline <= @period and (@is_vital or @virtual_deadline == @period)
   claim not (@is_vital and @is_patient)
-  claim @job.deadline <= @earliest_release and @release_count <= @earliest_release
+  claim @job.deadline < Int.max_value() and @release_count <= @earliest_release
+  claim if @is_vital { @job.deadline <= @earliest_release }
 
 // The job that should be running, and the most ticks that it may run before the kernel is told.
 pub data Turn { job: Job, budget: Int }
@@ -149,11 +155,14 @@ pub WithdrawError is Shown {
 pub fn Kernel.new(plan: Plan) -> Kernel {
   claim never panics
   claim result.now == 0 and result.overrun is none and result.slots.size == plan.tasks.size
+  claim result.spare_at == 0
   claim every at, slot in result.slots {
     slot.is_for(plan.tasks[at])
       and slot.virtual_deadline == plan.virtual_deadlines[at]
       and slot.earliest_release == 0
       and slot.release_count == 0
+      and slot.held_until == 0
+      and not slot.has_held_up
       and not result.is_pending(at)
       and result.backlog.of(at) is none
   }
@@ -244,7 +253,7 @@ fn Kernel.spare_turn(self) -> Turn? {
 pub fn Kernel.release(edit self, task: Size, log: fn(Event)) -> ignorable Job fails ReleaseError {
   require task < @slots.size
   claim if fails { self == old self and report never called }
-  claim @overrun == old @overrun
+  claim @overrun == old @overrun and @spare_at == old @spare_at
 
   // Any job that the task had put aside is shed first. Then the new one is shed or put aside,
   // exactly when it's routine and an overrun is in force.
@@ -281,10 +290,11 @@ pub fn Kernel.release(edit self, task: Size, log: fn(Event)) -> ignorable Job fa
     }
   }
 
-  // A task's jobs are at least a period apart, and each is due a period after its release.
-  claim fails == (old @now < (old @slots)[task].earliest_release or old @now > max_ticks)
-  claim if old @now < (old @slots)[task].earliest_release {
-    fails :too_soon(earliest) and earliest == (old @slots)[task].earliest_release
+  // A task's jobs are at least a period apart, unless one is withdrawn, and each is due a period
+  // after its release.
+  claim fails == (old @now < (old self).may_release_at(task) or old @now > max_ticks)
+  claim if old @now < (old self).may_release_at(task) {
+    fails :too_soon(earliest) and earliest == (old self).may_release_at(task)
   } else {
     succeeds or fails :clock_ran_out
   }
@@ -295,6 +305,8 @@ pub fn Kernel.release(edit self, task: Size, log: fn(Event)) -> ignorable Job fa
       and result.deadline == @now + @slots[task].period
       and result.ticks_used == 0
       and @slots[task].earliest_release == result.deadline
+      and @slots[task].held_until == 0
+      and not @slots[task].has_held_up
   }
 
   // A task's jobs are numbered in order, whether or not they're shed.
@@ -325,6 +337,7 @@ pub fn Kernel.release(edit self, task: Size, log: fn(Event)) -> ignorable Job fa
   slot.release_count += 1
   slot.earliest_release = deadline
   slot.has_held_up = false
+  slot.held_until = 0
 
   // The task's last job is due by now, so it's too late for that one to catch up.
   if slot.is_patient and @backlog.remove(task) is some(aside) {
@@ -365,6 +378,70 @@ fn Kernel.next_release(self, task: Size) -> Int {
 // it's held for a part of it if the job has held up another. If this fails, nothing changes.
 pub fn Kernel.withdraw(edit self, task: Size, log: fn(Event)) -> ignorable Job fails WithdrawError {
   require task < @slots.size
+  claim if fails { self == old self and report never called }
+  claim if (old @slots)[task].is_vital {
+    fails :vital
+  } else if old @overrun is not none {
+    fails :suspended
+  } else if (old self).pending(task) is none {
+    fails :no_job
+  } else {
+    succeeds and (old self).pending(task) == result
+  }
+
+  // The job is gone, so it can get no more ticks, and no other pending job is touched.
+  claim @now == old @now and @overrun == old @overrun
+  claim if succeeds { @pending(task) is none and @backlog.of(task) is none }
+  claim every at, slot in old @slots {
+    at == task or (@slots.get(at) == slot and @pending(at) == (old self).pending(at))
+  }
+
+  // If that leaves time spare, the jobs put aside whose deadlines have come are shed.
+  claim every at in 0..@slots.size {
+    earlier = (old @backlog).of(at)
+    is_overdue = @is_spare() and earlier is some(aside) and aside.job.deadline <= @now
+    @backlog.of(at) == if is_overdue { none } else { earlier }
+  }
+
+  // The withdrawal is reported first, and then just those jobs, each once.
+  claim if succeeds { has_reported_fate(result) }
+  claim @has_reported_changes(old self)
+  claim before report(event, _) {
+    event.at == old @now
+      and if report never called {
+        event.what is :withdrawn and (old self).pending(task) == event.job
+      } else {
+        (old @backlog).of(event.job.task) is some(aside)
+          and event.job == aside.job
+          and event.what == :shed(aside.cause)
+          and aside.job.deadline <= event.at
+          and not (old self).has_ready_besides(task)
+      }
+  }
+
+  claim before report(event, _) {
+    every report(earlier, _) returned _ { earlier != event }
+  }
+
+  // The task may release from the tick after the job's release, unless the job has held up another.
+  claim if succeeds {
+    slot = @slots[task]
+    slot.earliest_release == result.released + 1
+      and slot.has_held_up == (old @slots)[task].has_held_up
+      and @spare_at == (if @is_spare() { @now } else { old @spare_at })
+      and if slot.has_held_up {
+        slot.covers(result, slot.held_until) and not slot.covers(result, slot.held_until - 1)
+      } else {
+        slot.held_until == 0
+      }
+  }
+
+  // So a job that did no work leaves no hold, nor does one that leaves time spare, and no
+  // withdrawal makes a task wait longer than it would have.
+  claim if succeeds {
+    @may_release_at(task) <= result.deadline
+      and if result.ticks_used == 0 or @is_spare() { @may_release_at(task) == result.released + 1 }
+  }
 
   edit slot = @slots[task]
   if slot.is_vital { fail :vital }
@@ -373,12 +450,16 @@ pub fn Kernel.withdraw(edit self, task: Size, log: fn(Event)) -> ignorable Job f
 
   job = slot.job
   slot.earliest_release = job.released + 1
-  slot.held_until = if slot.has_held_up { slot.end_of_hold() } else { 0 }
+  if slot.has_held_up { slot.held_until = slot.end_of_hold() }
   @usual_queue.remove(task)
   @routine_count -= 1
+  proof count_changes_at(old @slots, old @usual_queue, @slots, @usual_queue, task)
+  proof hold_pays_for_work(@slots[task], @quiet_until(task))
+  proof withdrawal_is_safe((old self).workload(), @workload(), task)
   report(Event { at: @now, job, what: :withdrawn }, log)
   if @usual_queue.is_empty() {
     @spare_at = @now
+    proof idle_is_safe(@workload())
     shed_overdue(edit @backlog, @now, log)
   }
 
@@ -388,6 +469,10 @@ pub fn Kernel.withdraw(edit self, task: Size, log: fn(Event)) -> ignorable Job f
 // The first tick by which as much of the period has passed as the job has used of its cost. Were
 // the task to release sooner, it would take more of the processor than its set was accepted with.
 fn Slot.end_of_hold(self) -> Int {
+  proved require 0 <= @job.ticks_used < @usual_cost
+  claim @covers(@job, result) and not @covers(@job, result - 1)
+  claim result <= @job.released + @period
+
   wait = @period.mul_div(@job.ticks_used, @usual_cost, :ceiling)
   @job.released + (wait else panic("a job is within its cost"))
 }
@@ -410,6 +495,7 @@ pub fn Kernel.advance(edit self, ticks: Ticks, log: fn(Event)) {
 
   claim @follows(old self, ticks, is_done: false)
   claim @backlog_follows(old self, ticks, is_done: false)
+  claim @holds_follow(old self, ticks, is_done: false)
   claim before report(event, _) { (old self).is_true_report(event, ticks, is_done: false) }
   claim before report(event, _) {
     every report(earlier, _) returned _ { earlier != event }
@@ -439,6 +525,7 @@ pub fn Kernel.finish(edit self, ticks: Ticks, log: fn(Event)) {
 
   claim @follows(old self, ticks, is_done: true)
   claim @backlog_follows(old self, ticks, is_done: true)
+  claim @holds_follow(old self, ticks, is_done: true)
   claim before report(event, _) { (old self).is_true_report(event, ticks, is_done: true) }
   claim before report(event, _) {
     every report(earlier, _) returned _ { earlier != event }
@@ -460,6 +547,7 @@ fn Kernel.spend_spare_time(edit self, ticks: Ticks, is_done: Bool, log: fn(Event
   claim @overrun is none
   claim @follows(old self, ticks, is_done)
   claim @backlog_follows(old self, ticks, is_done)
+  claim @holds_follow(old self, ticks, is_done)
   claim before report(event, _) { (old self).is_true_report(event, ticks, is_done) }
   claim before report(event, _) {
     every report(earlier, _) returned _ { earlier != event }
@@ -488,6 +576,7 @@ fn Kernel.charge(edit self, turn: Turn, ticks: Ticks) -> Overrun? {
 
   claim @follows(old self, ticks, is_done: false)
   claim @backlog_follows(old self, ticks, is_done: false)
+  claim @holds_follow(old self, ticks, is_done: false)
   claim match result {
     none =>
       @overrun == old @overrun and not (old @overrun is none and (old self).would_overrun(ticks))
@@ -503,6 +592,7 @@ fn Kernel.charge(edit self, turn: Turn, ticks: Ticks) -> Overrun? {
   claim never frees
 
   @now += ticks
+  proof count_shows_others(@slots, @usual_queue, turn.job.task)
   edit slot = @slots[turn.job.task]
   slot.job.ticks_used += ticks
   if not slot.is_vital and ticks > 0 {
@@ -531,6 +621,7 @@ fn Kernel.retire(edit self, turn: Turn, ticks: Ticks, is_done: Bool, log: fn(Eve
   claim @overrun == if @vital_queue.is_empty() { none } else { old @overrun }
   claim @follows(old self, ticks, is_done)
   claim @backlog_follows(old self, ticks, is_done)
+  claim @holds_follow(old self, ticks, is_done)
   claim before report(event, _) { (old self).is_true_report(event, ticks, is_done) }
   claim before report(event, _) {
     every report(earlier, _) returned _ { earlier != event }
@@ -565,6 +656,7 @@ fn Kernel.retire(edit self, turn: Turn, ticks: Ticks, is_done: Bool, log: fn(Eve
 
   if @overrun is none and @usual_queue.is_empty() {
     @spare_at = @now
+    proof idle_is_safe(@workload())
     prove has_shed_none_of(@backlog)
     shed_overdue(edit @backlog, @now, log)
   }

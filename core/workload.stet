@@ -9,8 +9,9 @@ part workload_proofs
 import ./regime { Regime, Share, fits_after_switch, rates_are_not_negative }
 
 // How far a task has got. `deadline` is its latest job's real one, so it releases no other before
-// then. `left` is what a ready job has left of its share's cost.
-internal spec data Progress { is_ready: Bool, deadline: Int, left: Int }
+// then, though a withdrawal brings it forward. `left` is what a ready job has left of its share's
+// cost, and `has_held_up` says whether withdrawing it would leave its task held.
+internal spec data Progress { is_ready: Bool, deadline: Int, left: Int, has_held_up: Bool }
 
 internal spec data Workload { regime: Regime, now: Int, jobs: List<Progress> }
 
@@ -44,9 +45,14 @@ spec fn Workload.fits_before(self, horizon: Horizon) -> Bool {
   @total_demand(horizon, @jobs.size) < @regime.whole * (horizon.due + 1 - @now)
 }
 
-// Whether a task has a ready job that's due by the horizon, which is in step with its release.
+// Whether a task has a ready job that's due by the horizon, which is in step with its start.
 spec fn Workload.is_within(self, task: Int, horizon: Horizon) -> Bool {
-  @is_ready(task) and @due(task) <= horizon.due and is_in_step(@regime, @released(task), horizon)
+  @is_ready(task) and @due(task) <= horizon.due and is_in_step(@regime, @start(task), horizon)
+}
+
+// The switch looks back to a vital job's release. Nothing looks back to a routine one's.
+spec fn Workload.start(self, task: Int) -> Int {
+  if @regime.shares.get(task) is some(share) and share.is_vital { @released(task) } else { @now }
 }
 
 // Whether the time from `start` to the horizon's deadline, shortened by x and rounded down, ends by
@@ -55,14 +61,29 @@ spec fn is_in_step(regime: Regime, start: Int, horizon: Horizon) -> Bool {
   regime.top * (horizon.deadline - start) < regime.bottom * (horizon.due + 1 - start)
 }
 
-// The most work that a task can need by the horizon, multiplied by `whole`. That's what's left of
-// its ready job, and its rate for all the time in which it can release more.
+// The most work that a task can need by the horizon, multiplied by `whole`.
 spec fn Workload.demand(self, task: Int, horizon: Horizon) -> Int {
+  max(@demand_if_kept(task, horizon), @demand_if_withdrawn(task, horizon))
+}
+
+// What's left of its ready job, and its rate for all the time in which it can release more.
+spec fn Workload.demand_if_kept(self, task: Int, horizon: Horizon) -> Int {
   share = @regime.shares.get(task) else return 0
   job = @jobs.get(task) else return 0
   end = if share.is_vital { horizon.deadline } else { horizon.due }
   present = if @is_counted(task, horizon) { job.left * @regime.whole } else { 0 }
   present + share.rate * max(end - max(@now, job.deadline), 0)
+}
+
+// Its rate from now on, or from the end of its hold. At that rate, the time from then until the
+// job's deadline is worth no more than what the job had left.
+spec fn Workload.demand_if_withdrawn(self, task: Int, horizon: Horizon) -> Int {
+  share = @regime.shares.get(task) else return 0
+  job = @jobs.get(task) else return 0
+  if share.is_vital or not job.is_ready { return 0 }
+  from_now = share.rate * max(horizon.due - @now, 0)
+  after_hold = job.left * @regime.whole + share.rate * (horizon.due - max(@now, job.deadline))
+  if job.has_held_up { min(from_now, after_hold) } else { from_now }
 }
 
 spec fn Workload.is_counted(self, task: Int, horizon: Horizon) -> Bool {
@@ -107,7 +128,8 @@ internal proof fn idle_is_safe(load: Workload) {
   claim load.is_safe()
 }
 
-// The job that's due first runs for some ticks, and may then end.
+// The job that's due first runs for some ticks, and may then end. A routine one that carries on has
+// held up any other that's ready.
 internal proof fn running_is_safe(load: Workload, later: Workload, task: Int, ticks: Int) {
   require load.is_safe(), load.is_ready(task), 0 <= ticks <= load.jobs[task].left
   require every other in 0..load.jobs.size {
@@ -117,6 +139,7 @@ internal proof fn running_is_safe(load: Workload, later: Workload, task: Int, ti
   require later.differs_only_at(load, task), later.now == load.now + ticks
   require later.jobs[task].deadline == load.jobs[task].deadline
   require if later.is_ready(task) { later.jobs[task].left == load.jobs[task].left - ticks }
+  require if later.is_held_for_less(load, task, ticks) { ticks > 0 and later.is_alone(task) }
   claim later.is_safe()
 
   prove every other in 0..later.jobs.size {
@@ -124,12 +147,38 @@ internal proof fn running_is_safe(load: Workload, later: Workload, task: Int, ti
       if later.is_within(other, horizon) { later.fits_before(horizon) }
     }
   } by {
+    if not load.regime.shares[other].is_vital {
+      earlier_start_is_in_step(load.regime, later.now, load.now, horizon)
+    }
+
     room_for(load, other, horizon)
-    running_lowers_demand(load, later, task, ticks, horizon, load.jobs.size)
+    if later.is_held_for_less(load, task, ticks)
+        and later.demand(task, horizon) > later.demand_if_kept(task, horizon) {
+      room_for_rates(later, horizon)
+    } else {
+      running_lowers_demand(load, later, task, ticks, horizon, load.jobs.size)
+    }
   }
 }
 
-// A task releases a job, at least a period after its last one.
+// A routine job is withdrawn. If it has held up another, its task releases no more until as much of
+// the period has passed as the job used of its cost.
+internal proof fn withdrawal_is_safe(load: Workload, later: Workload, task: Int) {
+  require load.is_safe(), later.is_withdrawal_of(load, task)
+  claim later.is_safe()
+
+  job_is_in_time(load, task)
+  prove every other in 0..later.jobs.size {
+    every horizon: Horizon {
+      if later.is_within(other, horizon) { later.fits_before(horizon) }
+    }
+  } by {
+    room_for(load, other, horizon)
+    withdrawal_adds_no_demand(load, later, task, horizon, load.jobs.size)
+  }
+}
+
+// A task releases a job, no sooner than it may.
 internal proof fn release_is_safe(load: Workload, later: Workload, task: Int) {
   require load.is_safe(), later.is_release_of(load, task)
   claim later.is_safe()
@@ -166,6 +215,33 @@ internal spec fn Workload.differs_only_at(self, earlier: Workload, task: Int) ->
     and every other, job in @jobs { other == task or job == earlier.jobs[other] }
 }
 
+// Whether a routine job that carries on after some ticks could be withdrawn with no hold for them,
+// or for earlier ones.
+internal spec fn Workload.is_held_for_less(self, earlier: Workload, task: Int, ticks: Int) -> Bool {
+  @differs_only_at(earlier, task)
+    and @is_ready(task)
+    and not @regime.shares[task].is_vital
+    and not @jobs[task].has_held_up
+    and (ticks > 0 or earlier.jobs[task].has_held_up)
+}
+
+internal spec fn Workload.is_alone(self, task: Int) -> Bool {
+  every other, job in @jobs { other == task or not job.is_ready }
+}
+
+internal spec fn Workload.is_withdrawal_of(self, earlier: Workload, task: Int) -> Bool {
+  @differs_only_at(earlier, task)
+    and @now == earlier.now
+    and not @regime.shares[task].is_vital
+    and @regime.shares[task].period > 0
+    and earlier.is_ready(task)
+    and not @is_ready(task)
+    and if earlier.jobs[task].has_held_up {
+      (earlier.jobs[task].deadline - @jobs[task].deadline) * @regime.shares[task].cost
+        <= earlier.jobs[task].left * @regime.shares[task].period
+    }
+}
+
 internal spec fn Workload.is_release_of(self, earlier: Workload, task: Int) -> Bool {
   @differs_only_at(earlier, task)
     and @now == earlier.now
@@ -184,7 +260,7 @@ internal spec fn Workload.is_switch_of(self, earlier: Workload) -> Bool {
     and every task, job in @jobs {
       share = earlier.regime.shares[task]
       before = earlier.jobs[task]
-      job.deadline == before.deadline
+      (if share.is_vital { job.deadline == before.deadline })
         and job.is_ready == (before.is_ready and share.is_vital)
         and if job.is_ready { job.left == before.left + share.worst_cost - share.cost }
     }

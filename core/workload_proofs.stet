@@ -19,7 +19,10 @@ proof fn job_is_in_time(load: Workload, task: Int) {
   require load.is_safe(), load.is_ready(task)
   claim load.now + load.jobs[task].left <= load.due(task)
 
-  spec horizon = Horizon { due: load.due(task), deadline: load.released(task) }
+  // Any deadline that's early enough to be in step will do.
+  spec start = load.start(task)
+  spec deadline = start + load.regime.bottom * min(load.due(task) - start, 0)
+  spec horizon = Horizon { due: load.due(task), deadline }
   room_for(load, task, horizon)
   total_includes(load, task, horizon, load.jobs.size)
 
@@ -42,6 +45,10 @@ proof fn running_lowers_demand(
   require later.jobs[task].deadline == load.jobs[task].deadline
   require if later.is_ready(task) { later.jobs[task].left == load.jobs[task].left - ticks }
   require load.due(task) <= horizon.due, 0 <= count <= load.jobs.size
+  require if later.is_held_for_less(load, task, ticks) {
+    later.demand(task, horizon) <= later.demand_if_kept(task, horizon)
+  }
+
   claim later.total_demand(horizon, count)
       + (if task < count { ticks * load.regime.whole } else { 0 })
     <= load.total_demand(horizon, count)
@@ -55,12 +62,43 @@ proof fn running_lowers_demand(
   }
 }
 
+// Withdrawing.
+
+proof fn withdrawal_adds_no_demand(
+  load: Workload,
+  later: Workload,
+  task: Int,
+  horizon: Horizon,
+  count: Int,
+) {
+  require load.is_orderly(), later.is_withdrawal_of(load, task), 0 <= count <= load.jobs.size
+  require load.now <= load.jobs[task].deadline
+  claim later.total_demand(horizon, count) <= load.total_demand(horizon, count)
+
+  if count > 0 {
+    spec at = count - 1
+    spec share = load.regime.shares[at]
+    spec job = load.jobs[at]
+    withdrawal_adds_no_demand(load, later, task, horizon, at)
+    prove load.regime.is_exact(share)
+    if at == task and job.has_held_up {
+      prove share.rate * (job.deadline - later.jobs[at].deadline) <= job.left * load.regime.whole
+    }
+
+    prove later.demand(at, horizon) <= load.demand(at, horizon)
+  }
+}
+
 // Releasing.
 
-// With no job due by the horizon, only the tasks' rates are left.
+// Whether a task needs no more by the horizon than if it had no job.
+spec fn Workload.needs_only_rate(self, task: Int, horizon: Horizon) -> Bool {
+  not @is_counted(task, horizon) or @demand(task, horizon) > @demand_if_kept(task, horizon)
+}
+
 proof fn demand_is_only_rates(load: Workload, horizon: Horizon, count: Int) {
   require load.is_orderly(), 0 <= count <= load.jobs.size, load.now <= horizon.due
-  require every task in 0..load.jobs.size { not load.is_counted(task, horizon) }
+  require every task in 0..load.jobs.size { load.needs_only_rate(task, horizon) }
   claim load.total_demand(horizon, count)
     <= load.regime.vital_rate(count) * max(horizon.deadline - load.now, 0)
       + load.regime.routine_rate(count) * (horizon.due - load.now)
@@ -101,7 +139,6 @@ proof fn room_from_now(load: Workload, horizon: Horizon) {
   require load.is_safe(), load.now <= horizon.due, is_in_step(load.regime, load.now, horizon)
   claim load.fits_before(horizon)
 
-  spec regime = load.regime
   spec count = load.jobs.size
   prove every task in 0..count {
     if load.is_counted(task, horizon) { load.fits_before(horizon) }
@@ -109,18 +146,26 @@ proof fn room_from_now(load: Workload, horizon: Horizon) {
     counted_job_is_within(load, task, horizon)
   }
 
-  if every task in 0..count { not load.is_counted(task, horizon) } {
-    demand_is_only_rates(load, horizon, count)
-    rates_fit(
-      regime.whole,
-      regime.top,
-      regime.bottom,
-      regime.vital_rate(count),
-      regime.routine_rate(count),
-      max(horizon.deadline - load.now, 0),
-      horizon.due - load.now,
-    )
-  }
+  if every task in 0..count { not load.is_counted(task, horizon) } { room_for_rates(load, horizon) }
+}
+
+proof fn room_for_rates(load: Workload, horizon: Horizon) {
+  require load.is_orderly(), load.now <= horizon.due, is_in_step(load.regime, load.now, horizon)
+  require every task in 0..load.jobs.size { load.needs_only_rate(task, horizon) }
+  claim load.fits_before(horizon)
+
+  spec regime = load.regime
+  spec count = load.jobs.size
+  demand_is_only_rates(load, horizon, count)
+  rates_fit(
+    regime.whole,
+    regime.top,
+    regime.bottom,
+    regime.vital_rate(count),
+    regime.routine_rate(count),
+    max(horizon.deadline - load.now, 0),
+    horizon.due - load.now,
+  )
 }
 
 // A new job's cost was already there as its task's rate, up to a horizon that takes in its
@@ -176,7 +221,7 @@ proof fn release_leaves_room(
   prove load.regime.is_exact(share)
   if is_wider {
     prove is_in_step(load.regime, load.now, wider)
-    earlier_start_is_in_step(load.regime, load.now, later.released(other), wider)
+    earlier_start_is_in_step(load.regime, load.now, later.start(other), wider)
   }
 
   if other == task { room_from_now(load, wider) } else { room_for(load, other, wider) }
