@@ -190,7 +190,6 @@ proof fn release_adds_no_demand(
     spec at = count - 1
     release_adds_no_demand(load, later, task, horizon, wider, at)
     prove load.regime.is_exact(load.regime.shares[at])
-    prove if at != task { later.demand(at, horizon) <= load.demand(at, wider) }
     if at == task {
       spec share = load.regime.shares[at]
       spec end = if share.is_vital { wider.deadline } else { wider.due }
@@ -339,7 +338,6 @@ proof fn switch_leaves_room(load: Workload, later: Workload, task: Int, horizon:
     and share.is_vital
     and share.period <= length
     and start == later.released(oldest)
-  prove share.window * regime.bottom <= length * regime.top
   room_for(load, oldest, usual)
   switch_adds_to_all(load, later, start, horizon, usual, count)
   extra_fits(regime.whole, regime.top, regime.bottom, regime.extra_rate(count), length)
