@@ -2,7 +2,7 @@
 // import it.
 
 import ./core/event { Event }
-import ./core/kernel { Kernel, alike_kernels_agree, report }
+import ./core/kernel { Kernel, alike_kernels_agree, alike_kernels_follow, report }
 import ./core/plan { Plan }
 import ./core/task { Ticks }
 
@@ -116,4 +116,7 @@ pub fn run_both(edit kernel: Kernel, edit plain: Kernel, ticks: Ticks, is_done: 
   } else {
     plain.advance(ticks, _ => {})
   }
+
+  // Without this step, the proof needs a long search.
+  proof alike_kernels_follow(old kernel, old plain, kernel, plain, ticks, is_done)
 }
