@@ -1,8 +1,8 @@
 // Runs 5,000 tasks with unrelated periods for about two million jobs. The set is filled to the last
 // tick that's accepted, and for long stretches every vital job takes its pessimistic cost. It's
-// then run again with half of the routine tasks patient.
+// then run again with half of the routine tasks patient, and again with false triggers.
 
-import kiln { Plan, Report, Task }
+import kiln { Kernel, Plan, Report, Task }
 import random
 
 const count = 5000
@@ -70,10 +70,68 @@ fn check_patience(plan: Plan, report: Report) {
   }
 }
 
+// Every other routine job is withdrawn a tick before it would be done, and each task releases as
+// soon as it may. No job overruns, so all the others have to be done in time.
+fn check_withdrawals(plan: Plan) {
+  var kernel = Kernel(plan), report = Report(plan), tries = Heap<(Int, Int)>()
+  var next_try = List.filled(count, 0), released = List.filled(count, 0)
+  for task in 0..count { tries.push((0, task), (a, b) => a < b) }
+
+  while kernel.now < until or kernel.running() is not none {
+    stop = if kernel.now < until { tries.peek()?.0 else until } else { Int.max_value() }
+    if stop <= kernel.now {
+      (time, task) = tries.pop((a, b) => a < b) else panic("each task has a next try")
+      if time != next_try[task] { continue }
+
+      next_try[task] = try_release(edit kernel, task, edit released, edit report)
+      tries.push((next_try[task], task), (a, b) => a < b)
+    } else if run_until(edit kernel, plan, stop, edit report) is some(task) {
+      next_try[task] = kernel.now
+      tries.push((kernel.now, task), (a, b) => a < b)
+    }
+  }
+
+  for at, task in plan.tasks {
+    tally = report.tallies[at]
+    if tally.finished + tally.withdrawn != released[at] { panic("a job didn't end once") }
+    if tally.slowest_response > task.period { panic("a withdrawal made a job late") }
+    if task.is_vital == (tally.withdrawn > 0) { panic("the wrong task was withdrawn, or wasn't") }
+  }
+}
+
+// Returns the tick at which to try again.
+fn try_release(edit kernel: Kernel, task: Size, edit released: [Int], edit report: Report) -> Int {
+  job = kernel.release(task, event => report.record(event)) catch :too_soon(tick) { return tick }
+  released[task] += 1
+  job.deadline
+}
+
+// Runs one job until it ends or the tick `stop`, and returns its task if it was withdrawn.
+fn run_until(edit kernel: Kernel, plan: Plan, stop: Int, edit report: Report) -> Size? {
+  turn = kernel.running() else {
+    kernel.advance(stop - kernel.now, event => report.record(event))
+    return none
+  }
+
+  is_false = not plan.tasks[turn.job.task].is_vital and turn.job.number % 2 == 0
+  needed = turn.budget - Int(is_false)
+  if needed > stop - kernel.now {
+    kernel.advance(stop - kernel.now, event => report.record(event))
+  } else if is_false {
+    kernel.advance(needed, event => report.record(event))
+    return kernel.withdraw(turn.job.task, event => report.record(event)).task
+  } else {
+    kernel.finish(needed, event => report.record(event))
+  }
+
+  none
+}
+
 fn main() {
   plan = fullest_plan()
   report = run(plan)
   check_patience(plan, report)
+  check_withdrawals(plan)
   for at, task in plan.tasks {
     tally = report.tallies[at]
     if tally.finished + tally.shed != until.ceil_div(task.period) { panic("a job was lost") }
