@@ -98,7 +98,8 @@ fn main() {
 
 | Call | What it does |
 |-|-|
-| `release(task, log)` | Releases a job now. It fails if the task's last one was less than a period ago. |
+| `release(task, log)` | Releases a job now. It fails if the task's last one was less than a period ago, unless that was withdrawn. |
+| `withdraw(task, log)` | Ends a routine task's pending job now, as the next section shows. |
 | `running()` | Returns the job to run and its budget, or none if there's no job. |
 | `advance(ticks, log)` | Time has passed, and the running job, if any, isn't done. |
 | `finish(ticks, log)` | Time has passed, and the running job is done. |
@@ -107,13 +108,61 @@ Jobs put aside need no other calls. In spare time `running()` returns one, and i
 
 Passing more ticks than the budget, finishing when nothing is running, naming a task that isn't in the plan, or idling past tick 2^63 − 1 is a mistake of the caller's, and panics. A job that reaches the most that its task declared and isn't done is cut off.
 
+## Withdraw a job after a false trigger
+If a routine job shouldn't have been released, withdraw it, whether it's waiting or running. That takes no time, and its task may then release again without waiting out the period, though never twice in one tick.
+
+```stet
+import plant/kiln { Kernel, Plan, Report, Task }
+
+const count = 1
+
+fn main() {
+  plan = Plan([
+    Task.vital("flame", period: 20, usual: 4, pessimistic: 10),
+    Task.routine("count", period: 25, cost: 5),
+  ])
+
+  var kernel = Kernel(plan), report = Report(plan)
+
+  // The light barrier trips, and two ticks later that turns out to have been a flicker.
+  kernel.release(count, event => report.record(event))
+  kernel.advance(2, event => report.record(event))
+  kernel.withdraw(count, event => report.record(event))
+
+  // The real kiln car passes.
+  kernel.advance(1, event => report.record(event))
+  job = kernel.release(count, event => report.record(event))
+  kernel.finish(5, event => report.record(event))
+
+  for event in report.log { Console.print(event.explain(plan)) }
+  Console.print("count #{job.number} was due at tick {job.deadline}")
+  tally = report.tallies[count]
+  Console.print("{tally.finished} finished, {tally.withdrawn} withdrawn")
+}
+```
+```text
+tick 2: count #0 was withdrawn after 2 ticks of work
+count #1 was due at tick 28
+1 finished, 1 withdrawn
+```
+
+The new job has the next number and its whole cost, and its period counts from its own release. If a withdrawal leaves time spare, any jobs put aside whose deadlines have come are shed just after it. `withdraw` returns the job, or fails with the first `WithdrawError` that applies:
+
+| Error | When |
+|-|-|
+| `vital` | The task is vital. |
+| `suspended` | An overrun is in force. |
+| `no_job` | The task has no pending job, or only one that's put aside. |
+
+**The next release can still be too soon.** The ticks that a withdrawn job used can't be given back, and a whole new job on top of them could make another job late, even a vital one. So if another job was waiting when the withdrawn one last ran, its task is *held* for the same share of its period as the job used of its cost, counted from the job's release and rounded up. Had count kept a job waiting above, it would have been held until tick 10, for 2 ticks of its 5. `release` then fails with `too_soon` and that tick. A hold ends sooner if time becomes spare or an overrun starts, and jobs put aside don't count as waiting.
+
 ## Which sets are accepted
 A load is a sum of cost / period. Let R be the routine load, U the usual vital load and P the pessimistic one. A vital task's virtual deadline is its period times x = U / (1 − R), rounded down to a tick. A set is accepted if R + U ≤ 1 and xR + P ≤ 1, in fractions of any size. That test is sufficient but not necessary, so a set that it rejects might still have worked.
 
 A plan has x as `factor`, R + U as `usual_load` and xR + P as `overrun_load`. Each is a `Fraction`, which you can print, compare with `==`, or take apart with `lowest_terms()`.
 
 ## What's proved
-These hold for any number of tasks, and any pattern of releases and costs.
+These hold for any number of tasks, and any pattern of releases, withdrawals and costs.
 
 **Deadlines**
 - In an accepted set, no vital job is still pending at its real deadline. It ends only when you finish it, or when it has used all of its pessimistic cost. So one that stays within that cost is done in time.
@@ -130,7 +179,7 @@ These hold for any number of tasks, and any pattern of releases and costs.
 **Which job runs**
 - It's the pending job with the earliest virtual deadline, or during an overrun the vital job with the earliest real one. A tie goes to the task that was listed first. If only jobs put aside are left, it's the one of those with the earliest deadline, with the same rule for a tie. There's none only if there's no job at all.
 - The kernel keeps the plan's costs and periods, and counts ticks against the running job alone.
-- A release is refused exactly when it's within a period of the task's last one, or after tick 2^62 − 1. A refusal changes nothing and logs nothing, and `too_soon` has the tick at which that period ends.
+- A release is refused exactly when it's too soon, or after tick 2^62 − 1. It's too soon within a period of the task's last one, or if that was withdrawn, in the same tick or during a hold. A refusal changes nothing and logs nothing, and `too_soon` has the tick at which that wait ends.
 - A task's jobs are numbered 0, 1, 2 and so on.
 
 **Shedding**
@@ -143,20 +192,26 @@ These hold for any number of tasks, and any pattern of releases and costs.
 **Patience**
 - A job that an overrun would shed is put aside instead exactly when its task is patient and its deadline is still ahead. It keeps its work, and no vital task is patient.
 - It runs only in spare time, with the budget given above, and ends exactly as the table above says. Its end is reported once, with all of its work, and if it's shed, with the overrun that put it aside. It never waits in spare time once its deadline has come.
-- Catching up costs nobody else anything. Take a second kernel in which no task is patient, and give it the same releases and costs. After every call, the two have the same overrun and the same jobs, with the same work done, but for those put aside. Outside spare time they run the same job, with the same budget.
+- Catching up costs nobody else anything. Take a second kernel in which no task is patient, and give it the same releases, withdrawals and costs. After every call, the two have the same overrun and the same jobs, with the same work done, but for those put aside. Outside spare time they run the same job, with the same budget.
+
+**Withdrawal**
+- A withdrawal is refused exactly as its table says, and then changes nothing and logs nothing.
+- A withdrawn job leaves the kernel, so it gets no more ticks and no later overrun counts it. Its end is reported once, with all of its work. No time passes, and no other pending job changes.
+- If that leaves time spare, just the jobs put aside whose deadlines have come are shed, and each is reported once, after the withdrawal.
+- A task is held exactly as described above. So a job that did no work leaves no hold, and no withdrawal makes a task wait longer than its period.
 
 **Where the proofs stop.** They're about `Plan`, `Kernel` and `Report`, and the ticks that you report. The kernel's own work counts as taking no time, so on a real processor, add it to the costs. The claims about events are on a one-line function, `report`, which is proved to pass each one to the log that it's given.
 
 ## What's only tested
 - **That the switch takes constant time.** One script times it with 4 tasks and with 200,000. Another, which is skipped without valgrind, checks that it runs exactly as many instructions with 4,096 tasks as with 4, and again with 4,096 more whose jobs are put aside.
-- That `simulate` and `simulate_into` release each task once a period, give each job the cost that you asked for, end the jobs of a tick before its releases, and go on until the jobs put aside have ended. They run the proved kernel.
+- That `simulate` and `simulate_into` release each task once a period, give each job the cost that you asked for, end the jobs of a tick before its releases, withdraw nothing, and go on until the jobs put aside have ended. They run the proved kernel.
 - That the kernel gives your `log` to `report` and calls it in no other way, and the order of the events at one tick.
 - The log's wording, and how a fraction is printed, reduced and compared.
 
-For 4,107 full sets of two or three small tasks, the tests try every pattern of releases and costs, and check the rules from the events alone, both with patient tasks and without. On random sets of up to eight tasks, the kernel and the simulation give the same events as a plain model, patience changes no other job's events, and simulations run to the last tick of the clock. A script runs a full set of 5,000 tasks, with and without patience.
+For 4,107 full sets of two or three small tasks, the tests try every pattern of releases, withdrawals and costs, and check the rules from the events alone, both with patient tasks and without. On random sets of up to eight tasks, the kernel and the simulation give the same events as a plain model, patience changes no other job's events, and simulations run to the last tick of the clock. A script runs a full set of 5,000 tasks, with and without patience, and with half of its routine jobs withdrawn.
 
 ## Speed
-Releasing or ending a job takes O(log n) for n tasks. The jobs that a switch suspends are reported at the idle moment, for O(log n) each, and shedding a job that was put aside takes O(log n) too. These times are from bench/main.stet on one core, with no patient tasks, and periods that share few factors. Each switch is timed in a separate kernel, so the larger sets' times include cache misses.
+Releasing, withdrawing or ending a job takes O(log n) for n tasks. The jobs that a switch suspends are reported at the idle moment, for O(log n) each, and shedding a job that was put aside takes O(log n) too. These times are from bench/main.stet on one core, with no patient tasks, and periods that share few factors. Each switch is timed in a separate kernel, so the larger sets' times include cache misses.
 
 | Tasks | Acceptance | A simulated job | A switch |
 |-:|-:|-:|-:|
