@@ -168,7 +168,7 @@ These hold for any number of tasks, and any pattern of releases, withdrawals and
 - In an accepted set, no vital job is still pending at its real deadline. It ends only when you finish it, or when it has used all of its pessimistic cost. So one that stays within that cost is done in time.
 - A routine job ends by its deadline too, unless an overrun sheds it or puts it aside. No job is ever given a tick after its deadline.
 - The proof includes rounding virtual deadlines down to a tick, and doesn't assume the published theorem for EDF-VD. core/workload.stet has the argument.
-- Once it's made, a kernel doesn't panic or hang if you keep to the rules for its calls, and your `log` doesn't. So its own checks for a late job never fail.
+- Once it's made, a kernel doesn't panic or hang if you keep to the rules for its calls, unless your `log` does. So its own checks for a late job never fail.
 
 **Acceptance**
 - A set is accepted exactly when it meets the two conditions above, with no rounding. So its vital tasks fit at their pessimistic costs, and a set that fits with no shedding is never rejected.
@@ -177,35 +177,42 @@ These hold for any number of tasks, and any pattern of releases, withdrawals and
 - Making a plan or a kernel doesn't panic, unless memory or the stack runs out, and making a plan always ends.
 
 **Which job runs**
-- It's the pending job with the earliest virtual deadline, or during an overrun the vital job with the earliest real one. A tie goes to the task that was listed first. If only jobs put aside are left, it's the one of those with the earliest deadline, with the same rule for a tie. There's none only if there's no job at all.
+- It's the pending job with the earliest virtual deadline, or during an overrun the vital job with the earliest real one. If only jobs put aside are left, it's the one of those with the earliest deadline.
+- A tie goes to the task that was listed first. The processor is idle only if there's no job at all.
 - The kernel keeps the plan's costs and periods, and counts ticks against the running job alone.
-- A release is refused exactly when it's too soon, or after tick 2^62 − 1. It's too soon within a period of the task's last one, or if that was withdrawn, in the same tick or during a hold. A refusal changes nothing and logs nothing, and `too_soon` has the tick at which that wait ends.
+
+**Releases**
+- A release is refused exactly when it's too soon, or after tick 2^62 − 1. A refusal changes nothing and logs nothing.
+- It's too soon within a period of the task's last release. If that job was withdrawn, it's too soon only in the tick of that release, or during a hold.
+- `too_soon` has the tick by which the wait will be over. A hold may end before then.
 - A task's jobs are numbered 0, 1, 2 and so on.
 
 **Shedding**
 - Shedding starts exactly when the running job is vital, has used its usual cost, isn't done and has some pessimistic cost left. It stops exactly when the last pending vital job ends.
-- The jobs that an overrun sheds or puts aside are exactly the routine ones that were pending at the switch and not already put aside, or were released before the idle moment. Each is reported once, with that overrun.
+- The jobs that an overrun sheds or puts aside are exactly the routine ones that were pending at the switch and not already put aside, or were released before the idle moment. Each is reported once as shed or put aside, with that overrun.
 - No job leaves the kernel, and shedding never starts or stops, without an event. Each event has the right tick and job, and the number of suspended jobs is exact.
 - A `Report` counts each event for the right task, and keeps all but `finished` in its log.
-- The switch changes no queue, and no job but the one that overran. Once a kernel is made, only your `log` can allocate.
+- The switch changes no queue, and no job but the one that overran.
+- Once it's made, a kernel allocates no memory. Your `log` may, as it does if it records events in a `Report`.
 
 **Patience**
 - A job that an overrun would shed is put aside instead exactly when its task is patient and its deadline is still ahead. It keeps its work, and no vital task is patient.
-- It runs only in spare time, with the budget given above, and ends exactly as the table above says. Its end is reported once, with all of its work, and if it's shed, with the overrun that put it aside. It never waits in spare time once its deadline has come.
+- It runs only in spare time, with the budget given above, and catches up, is cut off or is shed exactly as the table of those events says. Its end is reported once, with all of its work. If it's shed, the event names the overrun that put it aside.
 - Catching up costs nobody else anything. Take a second kernel in which no task is patient, and give it the same releases, withdrawals and costs. After every call, the two have the same overrun and the same jobs, with the same work done, but for those put aside. Outside spare time they run the same job, with the same budget.
 
 **Withdrawal**
-- A withdrawal is refused exactly as its table says, and then changes nothing and logs nothing.
+- A withdrawal is refused exactly as the table of errors says, and then changes nothing and logs nothing.
 - A withdrawn job leaves the kernel, so it gets no more ticks and no later overrun counts it. Its end is reported once, with all of its work. No time passes, and no other pending job changes.
-- If that leaves time spare, just the jobs put aside whose deadlines have come are shed, and each is reported once, after the withdrawal.
+- If a withdrawal leaves time spare, just the jobs put aside whose deadlines have come are shed, and each is reported once, after the withdrawal.
 - A task is held exactly as described above. So a job that did no work leaves no hold, and no withdrawal makes a task wait longer than its period.
 
-**Where the proofs stop.** They're about `Plan`, `Kernel` and `Report`, and the ticks that you report. The kernel's own work counts as taking no time, so on a real processor, add it to the costs. The claims about events are on a one-line function, `report`, which is proved to pass each one to the log that it's given.
+**Where the proofs stop.** They're about `Plan`, `Kernel` and `Report`, and the ticks that you report. The kernel's own work counts as taking no time, so on a real processor, add it to the costs. Wherever a rule above says what's reported or logged, it's proved that the kernel makes just those events. That they reach your `log`, and that nothing else does, is only tested.
 
 ## What's only tested
 - **That the switch takes constant time.** One script times it with 4 tasks and with 200,000. Another, which is skipped without valgrind, checks that it runs exactly as many instructions with 4,096 tasks as with 4, and again with 4,096 more whose jobs are put aside.
 - That `simulate` and `simulate_into` release each task once a period, give each job the cost that you asked for, end the jobs of a tick before its releases, withdraw nothing, and go on until the jobs put aside have ended. They run the proved kernel.
-- That the kernel gives your `log` to `report` and calls it in no other way, and the order of the events at one tick.
+- That `simulate` records every event in its report.
+- That your `log` gets the kernel's events and no others, and the order of the events at one tick.
 - The log's wording, and how a fraction is printed, reduced and compared.
 
 For 4,107 full sets of two or three small tasks, the tests try every pattern of releases, withdrawals and costs, and check the rules from the events alone, both with patient tasks and without. On random sets of up to eight tasks, the kernel and the simulation give the same events as a plain model, patience changes no other job's events, and simulations run to the last tick of the clock. A script runs a full set of 5,000 tasks, with and without patience, and with half of its routine jobs withdrawn.
