@@ -1,43 +1,9 @@
 // Jobs that are withdrawn from a kernel that's driven by hand.
 
-import kiln { Job, Kernel, Plan, Report, Tally, Task, Ticks }
+import kiln { Job, Tally, Task }
 import sim
 import tasks
-
-const flame = 0
-const count = 1
-const gas = 2
-
-// A kernel, and a report of all its events.
-type Bench { plan: Plan, kernel: Kernel, report: Report }
-
-fn Bench.new(set: [Task]) -> Bench {
-  plan = Plan(set)
-  Bench { plan, kernel: Kernel(plan), report: Report(plan) }
-}
-
-fn usual_bench() -> Bench {
-  Bench([Task.vital("flame", 20, 4, 10), Task.routine("count", 25, 5), Task.routine("gas", 50, 8)])
-}
-
-fn Bench.release(edit self, task: Size) -> ignorable Job {
-  @kernel.release(task, event => @report.record(event))
-}
-
-fn Bench.withdraw(edit self, task: Size) -> ignorable Job {
-  @kernel.withdraw(task, event => @report.record(event))
-}
-
-fn Bench.advance(edit self, ticks: Ticks) { @kernel.advance(ticks, event => @report.record(event)) }
-
-fn Bench.finish(edit self, ticks: Ticks) { @kernel.finish(ticks, event => @report.record(event)) }
-
-fn Bench.is_to_run(self, task: Int, number: Int, budget: Int) -> Bool {
-  @kernel.running() is some(turn)
-    and (turn.job.task, turn.job.number, turn.budget) == (task, number, budget)
-}
-
-fn Bench.lines(self) -> List<Text> { @report.log.map(event => event.explain(@plan)) }
+import ./bench { Bench, count, flame, gas, usual_bench }
 
 fn count_job(number: Int, released: Int, deadline: Int, ticks_used: Int = 0) -> Job {
   Job { task: count, number, released, deadline, ticks_used }
