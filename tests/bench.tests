@@ -30,7 +30,8 @@ pub fn Bench.advance(edit self, ticks: Ticks) {
   @kernel.advance(ticks, event => @report.record(event))
 }
 
-pub fn Bench.finish(edit self, ticks: Ticks) {
+// The kernel has no way to be told which job is meant.
+pub fn Bench.finish(edit self, _task: Size, _number: Int, ticks: Ticks) {
   @kernel.finish(ticks, event => @report.record(event))
 }
 

@@ -19,9 +19,9 @@ test "a task whose waiting job is withdrawn may release again, and a period coun
   bench.advance(1)
   expect bench.release(count) == count_job(1, released: 3, deadline: 28)
   expect bench.release(count) fails :too_soon(28)
-  bench.finish(1)
+  bench.finish(flame, 0, ticks: 1)
   expect bench.is_to_run(count, number: 1, budget: 5)
-  bench.finish(5)
+  bench.finish(count, 1, ticks: 5)
   expect bench.lines() == ["tick 2: count #0 was withdrawn after 0 ticks of work"]
   expect bench.report.tallies[count] == Tally { finished: 1, withdrawn: 1, slowest_response: 6 }
 }
@@ -45,7 +45,7 @@ test "a running job that's withdrawn gives way to the next" {
   expect bench.withdraw(count) == count_job(0, released: 0, deadline: 25, ticks_used: 2)
   expect bench.lines() == ["tick 2: count #0 was withdrawn after 2 ticks of work"]
   expect bench.is_to_run(gas, number: 0, budget: 8)
-  bench.finish(8)
+  bench.finish(gas, 0, ticks: 8)
   expect bench.kernel.running() is none
   bench.advance(15)
   expect bench.release(count) == count_job(1, released: 25, deadline: 50)
@@ -61,7 +61,7 @@ test "a withdrawal is refused for the first reason that applies" {
   expect bench.withdraw(flame) fails :vital
   expect bench.withdraw(count) fails :suspended
   expect bench.withdraw(gas) fails :suspended
-  bench.finish(2)
+  bench.finish(flame, 0, ticks: 2)
   expect bench.lines() == [
     "tick 4: flame #0 overran its usual 4 ticks, so routine work is suspended, with 1 job waiting",
     "tick 6: count #0 was shed after 0 ticks of work, because flame #0 overran at tick 4",
@@ -76,7 +76,7 @@ test "a later overrun doesn't count a withdrawn job as waiting" {
   bench.withdraw(count)
   bench.advance(3)
   bench.release(count)
-  bench.finish(2)
+  bench.finish(flame, 0, ticks: 2)
   expect bench.lines() == [
     "tick 1: count #0 was withdrawn after 0 ticks of work",
     "tick 4: flame #0 overran its usual 4 ticks, so routine work is suspended, with 1 job waiting",
@@ -96,7 +96,7 @@ test "a job put aside can't be withdrawn, and is shed if a withdrawal leaves tim
   bench.release(flame)
   bench.advance(1)
   expect bench.release(gas).deadline == 9
-  bench.finish(6)
+  bench.finish(flame, 0, ticks: 6)
   expect bench.withdraw(gas) fails :no_job
   expect bench.is_to_run(gas, number: 0, budget: 2)
   bench.advance(1)
@@ -133,8 +133,8 @@ test "a task is held where releasing it at once would make another job late" {
   expect bench.release(count) fails :too_soon(8)
   bench.advance(1)
   expect bench.release(count) == count_job(1, released: 8, deadline: 18)
-  bench.finish(4)
-  bench.finish(5)
+  bench.finish(flame, 0, ticks: 4)
+  bench.finish(count, 1, ticks: 5)
   expect bench.report.tallies[flame] == Tally { finished: 1, slowest_response: 12 }
   expect bench.report.tallies[count] == Tally { finished: 1, withdrawn: 1, slowest_response: 9 }
 }
@@ -166,7 +166,7 @@ fn with_count_held() -> Bench {
 
 test "a hold is over for good once time has been spare" {
   var bench = with_count_held()
-  if each(false, true) { bench.finish(0) } else { bench.withdraw(gas) }
+  if each(false, true) { bench.finish(gas, 0, ticks: 0) } else { bench.withdraw(gas) }
   bench.release(flame)
   expect bench.release(count) == count_job(1, released: 4, deadline: 29)
 }
