@@ -8,7 +8,7 @@ import ./core/task { Ticks }
 
 // A kernel that has been made never touches the heap or hangs, unless its caller's log does. The
 // claims are here, and not on its methods, so that a caller's log is free to.
-pub fn make_every_call(edit kernel: Kernel, task: Size, ticks: Ticks) {
+pub fn make_every_call(edit kernel: Kernel, task: Size, number: Int, ticks: Ticks) {
   claim never allocates
   claim never frees
   claim terminates
@@ -16,7 +16,7 @@ pub fn make_every_call(edit kernel: Kernel, task: Size, ticks: Ticks) {
   kernel.release(task, _ => {})
   kernel.withdraw(task, _ => {})
   kernel.advance(ticks, _ => {})
-  kernel.finish(ticks, _ => {})
+  kernel.finish(task, number, ticks, _ => {})
 }
 
 // A caller that keeps to the rules never sees a panic. So the kernel's own checks for a late job
@@ -42,11 +42,11 @@ pub fn advance_within_budget(edit kernel: Kernel, ticks: Ticks) {
   kernel.advance(ticks, _ => {})
 }
 
-pub fn finish_within_budget(edit kernel: Kernel, ticks: Ticks) {
+pub fn finish_within_budget(edit kernel: Kernel, task: Size, number: Int, ticks: Ticks) {
   proved require kernel.running() is some(turn) and ticks <= turn.budget
   claim never panics
 
-  kernel.finish(ticks, _ => {})
+  kernel.finish(task, number, ticks, _ => {})
 }
 
 // The kernel's claims are about its calls of `report`, which passes each event on, once and as it
@@ -106,13 +106,14 @@ pub fn run_both(edit kernel: Kernel, edit plain: Kernel, ticks: Ticks, is_done: 
   proof both_run_the_same_job(kernel, plain)
   proof alike_kernels_agree(kernel, plain)
   if is_done {
-    kernel.finish(ticks, _ => {})
+    job = kernel.running()?.job else return
+    kernel.finish(job.task, job.number, ticks, _ => {})
   } else {
     kernel.advance(ticks, _ => {})
   }
 
-  if is_done and plain.running() is not none {
-    plain.finish(ticks, _ => {})
+  if is_done and plain.running() is some(turn) {
+    plain.finish(turn.job.task, turn.job.number, ticks, _ => {})
   } else {
     plain.advance(ticks, _ => {})
   }

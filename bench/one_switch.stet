@@ -27,7 +27,7 @@ fn main() {
     })
   }
 
-  kernel.finish(0, _ => {})
+  kernel.finish(count, number: 0, ticks: 0, _ => {})
   for task in 0..count {
     kernel.release(task, _ => {})
   }

@@ -99,6 +99,11 @@ pub type Kernel {
     }
   }
 
+  // A job finishes or catches up only if the caller names it, which only `finish` does.
+  claim every pub method except [finish] {
+    before report(event, _) { event.what is not :finished | :caught_up }
+  }
+
 // A task and its latest job to be queued. Only a suspended job outlasts its period, so a task never
 // has two that are pending. One that's put aside is kept in the backlog.
 type Slot {
@@ -515,9 +520,15 @@ pub fn Kernel.advance(edit self, ticks: Ticks, log: fn(Event)) {
   }
 }
 
-// Says that some ticks have passed, and that the running job was done at the end of them.
-pub fn Kernel.finish(edit self, ticks: Ticks, log: fn(Event)) {
+// Says that some ticks have passed, and that a task's job with this number was done at the end of
+// them.
+pub fn Kernel.finish(edit self, task: Size, number: Int, ticks: Ticks, log: fn(Event)) {
   require @running() is some(turn) and ticks <= turn.budget
+  claim before report(event, _) {
+    if event.what is :finished | :caught_up {
+      event.job.task == task and event.job.number == number
+    }
+  }
 
   // Finishing a job never starts shedding, and stops it if that was the last vital job.
   claim @overrun == if @vital_queue.is_empty() { none } else { old @overrun }

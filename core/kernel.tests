@@ -47,7 +47,8 @@ fn Bench.advance(edit self, ticks: Ticks) {
 }
 
 fn Bench.finish(edit self, ticks: Ticks) {
-  @kernel.finish(ticks, event => @lines.push(line(event)))
+  job = @kernel.running()?.job else panic("there's a job to finish")
+  @kernel.finish(job.task, job.number, ticks, event => @lines.push(line(event)))
 }
 
 fn Bench.running(self) -> Int? { @kernel.running()?.job.task }
@@ -132,7 +133,7 @@ test "the longest job can be released at the last tick, and no job after that" {
   var kernel = Kernel(Plan([Task.routine("a", max_ticks, max_ticks)]))
   kernel.advance(max_ticks, _ => {})
   kernel.release(0, _ => {})
-  kernel.finish(max_ticks, _ => {})
+  kernel.finish(0, 0, ticks: max_ticks, _ => {})
   expect kernel.now == 2 * max_ticks
   expect kernel.release(0, _ => {}) fails :clock_ran_out
 }
@@ -204,7 +205,7 @@ test "after the switch, vital jobs go by their real deadlines" {
   kernel.advance(10, _ => {})
   kernel.release(1, _ => {})
   expect kernel.running()?.job.task == 1
-  kernel.finish(5, _ => {})
+  kernel.finish(1, 0, ticks: 5, _ => {})
   expect kernel.running()?.job.task == 0 and kernel.overrun is not none
 }
 

@@ -39,6 +39,10 @@ fn run_jobs(edit kernel: Kernel, costs: [Int], stop: Int, log: fn(Event)) {
     if needed > 0 and kernel.now == stop { return }
 
     allowed = min(turn.budget, stop - kernel.now)
-    if needed <= allowed { kernel.finish(needed, log) } else { kernel.advance(allowed, log) }
+    if needed <= allowed {
+      kernel.finish(turn.job.task, turn.job.number, needed, log)
+    } else {
+      kernel.advance(allowed, log)
+    }
   }
 }

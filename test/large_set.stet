@@ -121,7 +121,7 @@ fn run_until(edit kernel: Kernel, plan: Plan, stop: Int, edit report: Report) ->
     kernel.advance(needed, event => report.record(event))
     return kernel.withdraw(turn.job.task, event => report.record(event)).task
   } else {
-    kernel.finish(needed, event => report.record(event))
+    kernel.finish(turn.job.task, turn.job.number, needed, event => report.record(event))
   }
 
   none

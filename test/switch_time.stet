@@ -45,8 +45,8 @@ fn fastest_switch(count: Size) -> Duration {
     }
 
     fastest = min(fastest, time_switch(edit kernel, count / 2))
-    while kernel.running() is not none {
-      kernel.finish(0, _ => {})
+    while kernel.running() is some(turn) {
+      kernel.finish(turn.job.task, turn.job.number, ticks: 0, _ => {})
     }
   }
 

@@ -17,7 +17,7 @@ test "acceptance and virtual deadlines agree with the model" (seed: u64) {
 
 fn finish_empty_jobs(edit kernel: Kernel, costs: [Int], edit events: List<Event>) {
   while kernel.running() is some(turn) and costs[turn.job.task] == 0 {
-    kernel.finish(0, event => events.push(event))
+    kernel.finish(turn.job.task, turn.job.number, ticks: 0, event => events.push(event))
   }
 }
 
@@ -53,7 +53,7 @@ test "the kernel agrees with the model, when jobs come and go at any time" (seed
     running = kernel.running()?.job
     expect plain.tick() == running.map(job => Int(job.task))
     if running is some(job) and job.ticks_used + 1 == costs[job.task] {
-      kernel.finish(1, event => events.push(event))
+      kernel.finish(job.task, job.number, ticks: 1, event => events.push(event))
     } else {
       kernel.advance(1, event => events.push(event))
     }

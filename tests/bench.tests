@@ -30,9 +30,8 @@ pub fn Bench.advance(edit self, ticks: Ticks) {
   @kernel.advance(ticks, event => @report.record(event))
 }
 
-// The kernel has no way to be told which job is meant.
-pub fn Bench.finish(edit self, _task: Size, _number: Int, ticks: Ticks) {
-  @kernel.finish(ticks, event => @report.record(event))
+pub fn Bench.finish(edit self, task: Size, number: Int, ticks: Ticks) {
+  @kernel.finish(task, number, ticks, event => @report.record(event))
 }
 
 pub fn Bench.is_to_run(self, task: Int, number: Int, budget: Int) -> Bool {

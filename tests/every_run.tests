@@ -144,7 +144,12 @@ fn World.successors(self, tasks: [Task]) -> List<World> {
     expect @seen.pending[turn.job.task] == turn.job
   }
 
-  next.kernel.finish(0, event => next.seen.hear(tasks, event))
+  next.kernel.finish(
+    turn.job.task,
+    turn.job.number,
+    ticks: 0,
+    event => next.seen.hear(tasks, event),
+  )
   worlds.push(next)
 
   for is_done in [false, true] {
@@ -157,7 +162,12 @@ fn World.successors(self, tasks: [Task]) -> List<World> {
     }
 
     if is_done {
-      next.kernel.finish(1, event => next.seen.hear(tasks, event))
+      next.kernel.finish(
+        turn.job.task,
+        turn.job.number,
+        ticks: 1,
+        event => next.seen.hear(tasks, event),
+      )
     } else {
       next.kernel.advance(1, event => next.seen.hear(tasks, event))
     }

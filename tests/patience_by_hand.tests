@@ -31,7 +31,8 @@ fn Bench.advance(edit self, ticks: Ticks) {
 
 fn Bench.finish(edit self, ticks: Ticks) {
   @lines.clear()
-  @kernel.finish(ticks, event => @lines.push(event.explain(@plan)))
+  job = @kernel.running()?.job else panic("there's a job to finish")
+  @kernel.finish(job.task, job.number, ticks, event => @lines.push(event.explain(@plan)))
 }
 
 fn Bench.is_to_run(self, task: Int, budget: Int) -> Bool {
