@@ -15,7 +15,8 @@ The rules outrank the ticket, so where the withdrawn job has held up another, it
 7. Catching up costs nobody else anything: every job that isn't put aside runs at the same ticks, and ends the same way, as if no task were patient.
 8. A job put aside never runs past its deadline, and ends exactly once, in the log.
 9. A withdrawn job gets no more ticks, and ends exactly once, in the log.
-10. A refused withdrawal changes nothing and logs nothing.
+10. A refused call changes nothing, logs nothing and lets no time pass.
+11. Driven by hand, a job finishes or catches up only if the caller named it.
 
 ## Other rules
 - Periods and declared costs are from 1 to 2^62 − 1 ticks, and no job is released after that tick. A job's real cost may be 0, and then it's done as soon as its turn comes.
@@ -27,6 +28,7 @@ The rules outrank the ticket, so where the withdrawn job has held up another, it
 - Suspended jobs are logged as shed or put aside at the idle moment, by deadline and then by listing, so they may come after jobs that were released later.
 - Of two jobs that are due at the same tick, the one whose task was listed first runs, even if the other has started.
 - Vital deadlines are shortened even if the set would fit without that. With no vital tasks, the factor is 1.
+- Finishing a job of a task that isn't in the plan is refused like any other wrong job, and doesn't panic.
 - Names are only for the log, and needn't differ.
 - A patient job is put aside where another would be shed, if its deadline is still ahead. It then runs only in spare time, until it catches up, is cut off or is shed.
 - A patient job that's still suspended when its task releases the next one hasn't been put aside. So it's shed at the idle moment, and not at that release.

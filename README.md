@@ -85,7 +85,7 @@ fn main() {
   var needed = 3
   while kernel.running() is some(turn) {
     if needed <= turn.budget {
-      kernel.finish(needed, event => events.push(event))
+      kernel.finish(turn.job.task, turn.job.number, needed, event => events.push(event))
     } else {
       kernel.advance(turn.budget, event => events.push(event))
       needed -= turn.budget
@@ -102,11 +102,15 @@ fn main() {
 | `withdraw(task, log)` | Ends a routine task's pending job now, as the next section shows. |
 | `running()` | Returns the job to run and its budget, or none if there's no job. |
 | `advance(ticks, log)` | Time has passed, and the running job, if any, isn't done. |
-| `finish(ticks, log)` | Time has passed, and the running job is done. |
+| `finish(task, number, ticks, log)` | Time has passed, and the job that you name is done. It fails with `wrong_job` unless that's the job to run. |
+
+**The order of your calls matters,** since `advance` names no job, and counts its ticks against whichever is to run.
+- Report the ticks that have passed before any release or withdrawal, which may change the job to run.
+- Report a job's last tick by `finish`, and not by `advance`, or else the job may overrun or be cut off.
 
 Jobs put aside need no other calls. In spare time `running()` returns one, and its budget is what's left of its cost, or the ticks until its deadline if that's less. `release` may shed the task's previous job, so check which job an event names.
 
-Passing more ticks than the budget, finishing when nothing is running, naming a task that isn't in the plan, or idling past tick 2^63 − 1 is a mistake of the caller's, and panics. A job that reaches the most that its task declared and isn't done is cut off.
+Passing more ticks than the budget, releasing or withdrawing a task that isn't in the plan, or idling past tick 2^63 − 1 is a mistake of the caller's, and panics. A job that reaches the most that its task declared and isn't done is cut off.
 
 ## Withdraw a job after a false trigger
 If a routine job shouldn't have been released, withdraw it, whether it's waiting or running. That takes no time, and its task may then release again without waiting out the period, though never twice in one tick.
@@ -132,7 +136,7 @@ fn main() {
   // The real kiln car passes.
   kernel.advance(1, event => report.record(event))
   job = kernel.release(count, event => report.record(event))
-  kernel.finish(5, event => report.record(event))
+  kernel.finish(count, job.number, ticks: 5, event => report.record(event))
 
   for event in report.log { Console.print(event.explain(plan)) }
   Console.print("count #{job.number} was due at tick {job.deadline}")
@@ -180,6 +184,10 @@ These hold for any number of tasks, and any pattern of releases, withdrawals and
 - It's the pending job with the earliest virtual deadline, or during an overrun the vital job with the earliest real one. If only jobs put aside are left, it's the one of those with the earliest deadline.
 - A tie goes to the task that was listed first. The processor is idle only if there's no job at all.
 - The kernel keeps the plan's costs and periods, and counts ticks against the running job alone.
+
+**Reporting ticks**
+- A job finishes or catches up only in a call of `finish` that names it.
+- `finish` is refused exactly when it doesn't name the job to run. A refusal changes nothing, logs nothing and lets no time pass.
 
 **Releases**
 - A release is refused exactly when it's too soon, or after tick 2^62 − 1. A refusal changes nothing and logs nothing.

@@ -28,6 +28,7 @@ pub type Kernel = kernel.Kernel
 pub type Turn = kernel.Turn
 pub type ReleaseError = kernel.ReleaseError
 pub type WithdrawError = kernel.WithdrawError
+pub type TurnError = kernel.TurnError
 pub type Job = event.Job
 pub type Event = event.Event
 pub type Happening = event.Happening

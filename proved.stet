@@ -43,7 +43,7 @@ pub fn advance_within_budget(edit kernel: Kernel, ticks: Ticks) {
 }
 
 pub fn finish_within_budget(edit kernel: Kernel, task: Size, number: Int, ticks: Ticks) {
-  proved require kernel.running() is some(turn) and ticks <= turn.budget
+  proved require if kernel.running() is some(turn) { ticks <= turn.budget }
   claim never panics
 
   kernel.finish(task, number, ticks, _ => {})

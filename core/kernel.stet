@@ -156,6 +156,19 @@ pub WithdrawError is Shown {
   }
 }
 
+// Why some ticks weren't counted.
+pub type TurnError =
+  // The job that was named as done isn't the one to run, or there's none to run.
+  | wrong_job
+
+pub TurnError is Shown {
+  fn text(self) -> Text {
+    match self {
+      :wrong_job => "that job isn't the one to run"
+    }
+  }
+}
+
 // Starts idle, at tick 0. This is the only call that allocates.
 pub fn Kernel.new(plan: Plan) -> Kernel {
   claim never panics
@@ -521,9 +534,22 @@ pub fn Kernel.advance(edit self, ticks: Ticks, log: fn(Event)) {
 }
 
 // Says that some ticks have passed, and that a task's job with this number was done at the end of
-// them.
-pub fn Kernel.finish(edit self, task: Size, number: Int, ticks: Ticks, log: fn(Event)) {
-  require @running() is some(turn) and ticks <= turn.budget
+// them. If this fails, nothing changes.
+pub fn Kernel.finish(edit self, task: Size, number: Int, ticks: Ticks, log: fn(Event))
+    fails TurnError {
+  require if @running() is some(turn) and turn.job.task == task and turn.job.number == number {
+    ticks <= turn.budget
+  }
+
+  claim if fails { self == old self and report never called }
+  claim if (old self).running() is some(turn)
+      and turn.job.task == task
+      and turn.job.number == number {
+    succeeds
+  } else {
+    fails :wrong_job
+  }
+
   claim before report(event, _) {
     if event.what is :finished | :caught_up {
       event.job.task == task and event.job.number == number
@@ -534,9 +560,9 @@ pub fn Kernel.finish(edit self, task: Size, number: Int, ticks: Ticks, log: fn(E
   claim @overrun == if @vital_queue.is_empty() { none } else { old @overrun }
   claim before report(event, _) { (old self).is_fairly_blamed(event) }
 
-  claim @follows(old self, ticks, is_done: true)
-  claim @backlog_follows(old self, ticks, is_done: true)
-  claim @holds_follow(old self, ticks, is_done: true)
+  claim if succeeds { @follows(old self, ticks, is_done: true) }
+  claim if succeeds { @backlog_follows(old self, ticks, is_done: true) }
+  claim if succeeds { @holds_follow(old self, ticks, is_done: true) }
   claim before report(event, _) { (old self).is_true_report(event, ticks, is_done: true) }
   claim before report(event, _) {
     every report(earlier, _) returned _ { earlier != event }
@@ -544,7 +570,10 @@ pub fn Kernel.finish(edit self, task: Size, number: Int, ticks: Ticks, log: fn(E
 
   claim @has_reported_changes(old self)
 
-  if @ready_turn() is some(turn) {
+  turn = @running() else fail :wrong_job
+  if turn.job.task != task or turn.job.number != number { fail :wrong_job }
+
+  if @ready_turn() is not none {
     @retire(turn, ticks, is_done: true, log)
   } else {
     @spend_spare_time(ticks, is_done: true, log)

@@ -40,7 +40,9 @@ fn run_jobs(edit kernel: Kernel, costs: [Int], stop: Int, log: fn(Event)) {
 
     allowed = min(turn.budget, stop - kernel.now)
     if needed <= allowed {
-      kernel.finish(turn.job.task, turn.job.number, needed, log)
+      kernel.finish(turn.job.task, turn.job.number, needed, log) catch _ {
+        panic("the running job is never refused")
+      }
     } else {
       kernel.advance(allowed, log)
     }

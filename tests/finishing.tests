@@ -1,15 +1,22 @@
 // Calls that name the wrong job, in a kernel that's driven by hand.
 
-import kiln { Tally }
-import ./bench { count, flame, gas, usual_bench }
+import kiln { Tally, Task }
+import ./bench { Bench, count, flame, gas, usual_bench }
 
 test "a job that's reported done too late doesn't finish the one that preempted it" {
   var bench = usual_bench()
   bench.release(count)
   bench.advance(2)
   bench.release(flame)
-  bench.finish(count, 0, ticks: 1)
+  expect bench.finish(count, 0, ticks: 1) fails :wrong_job
   expect bench.report.tallies[flame] == Tally {}
+  expect bench.kernel.now == 2 and bench.is_to_run(flame, number: 0, budget: 4)
+  bench.finish(flame, 0, ticks: 4)
+  expect bench.is_to_run(count, number: 0, budget: 3)
+  bench.finish(count, 0, ticks: 1)
+  expect bench.kernel.now == 7 and bench.kernel.running() is none
+  expect bench.finish(count, 0, ticks: 0) fails error
+    and "{error}" == "that job isn't the one to run"
 }
 
 test "a job that's reported done after it was cut off doesn't finish the next" {
@@ -17,6 +24,35 @@ test "a job that's reported done after it was cut off doesn't finish the next" {
   bench.release(count)
   bench.release(gas)
   bench.advance(5)
-  bench.finish(count, 0, ticks: 0)
+  expect bench.finish(count, 0, ticks: 0) fails :wrong_job
   expect bench.is_to_run(gas, number: 0, budget: 8)
+}
+
+test "a job that's reported done after it was withdrawn doesn't finish its task's next" {
+  var bench = usual_bench()
+  bench.release(count)
+  bench.withdraw(count)
+  bench.advance(1)
+  bench.release(count)
+  expect bench.finish(count, 0, ticks: 9) fails :wrong_job
+  expect bench.is_to_run(count, number: 1, budget: 5)
+}
+
+test "a job put aside catches up only if it's named, and time is spare" {
+  var bench = Bench([Task.vital("flame", 20, 4, 10), Task.routine("count", 25, 5, patient: true)])
+  bench.release(flame)
+  bench.advance(4)
+  bench.release(count)
+  expect bench.finish(count, 0, ticks: 1) fails :wrong_job
+  bench.finish(flame, 0, ticks: 1)
+  expect bench.finish(flame, 0, ticks: 1) fails :wrong_job
+  bench.finish(count, 0, ticks: 1)
+  expect bench.lines().last() == "tick 6: count #0 caught up, with 23 ticks to spare"
+}
+
+test "a job that can't exist isn't the one to run either" {
+  var bench = usual_bench()
+  bench.release(flame)
+  (task, number) = each((3, 0), (0, -1))
+  expect bench.finish(task, number, ticks: 1) fails :wrong_job
 }
