@@ -1,4 +1,4 @@
-// Calls that name the wrong job, in a kernel that's driven by hand.
+// Calls that name the wrong job or pass too many ticks, in a kernel that's driven by hand.
 
 import kiln { Tally, Task }
 import ./bench { Bench, count, flame, gas, usual_bench }
@@ -55,4 +55,20 @@ test "a job that can't exist isn't the one to run either" {
   bench.release(flame)
   (task, number) = each((3, 0), (0, -1))
   expect bench.finish(task, number, ticks: 1) fails :wrong_job
+}
+
+test "a timer that's one tick late is refused, and the job carries on" {
+  var bench = usual_bench()
+  bench.release(flame)
+  bench.advance(5)
+  expect bench.finish(flame, 0, ticks: 5) fails done
+    and "{done}" == "the job's budget is only 4 ticks"
+  expect bench.kernel.now == 0 and bench.kernel.overrun is none
+  bench.advance(4)
+  bench.advance(7)
+  bench.finish(flame, 0, ticks: 1)
+  expect bench.lines() == [
+    "tick 4: flame #0 overran its usual 4 ticks, so routine work is suspended, with 0 jobs waiting",
+    "tick 5: no vital job is left, so routine work resumes after 1 tick",
+  ]
 }
