@@ -35,15 +35,14 @@ pub fn withdraw_any_task(edit kernel: Kernel, task: Size) {
   kernel.withdraw(task, _ => {})
 }
 
-pub fn advance_within_budget(edit kernel: Kernel, ticks: Ticks) {
-  proved require ticks <= (kernel.running()?.budget else Int.max_value() - kernel.now)
+pub fn advance_any_ticks(edit kernel: Kernel, ticks: Ticks) {
+  proved require if kernel.running() is none { ticks <= Int.max_value() - kernel.now }
   claim never panics
 
   kernel.advance(ticks, _ => {})
 }
 
-pub fn finish_within_budget(edit kernel: Kernel, task: Size, number: Int, ticks: Ticks) {
-  proved require if kernel.running() is some(turn) { ticks <= turn.budget }
+pub fn finish_any_job(edit kernel: Kernel, task: Size, number: Int, ticks: Ticks) {
   claim never panics
 
   kernel.finish(task, number, ticks, _ => {})
