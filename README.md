@@ -104,13 +104,15 @@ fn main() {
 | `advance(ticks, log)` | Time has passed, and the running job, if any, isn't done. |
 | `finish(task, number, ticks, log)` | Time has passed, and the job that you name is done. It fails with `wrong_job` unless that's the job to run. |
 
+Both `advance` and `finish` fail with `over_budget` and the job's budget if you pass more ticks than that, though `wrong_job` comes first. A refused call changes nothing, so if your timer was late, advance by the budget and carry on from `running()`. A vital job that overruns then has the rest of its pessimistic cost.
+
 **The order of your calls matters,** since `advance` names no job, and counts its ticks against whichever is to run.
 - Report the ticks that have passed before any release or withdrawal, which may change the job to run.
 - Report a job's last tick by `finish`, and not by `advance`, or else the job may overrun or be cut off.
 
 Jobs put aside need no other calls. In spare time `running()` returns one, and its budget is what's left of its cost, or the ticks until its deadline if that's less. `release` may shed the task's previous job, so check which job an event names.
 
-Passing more ticks than the budget, releasing or withdrawing a task that isn't in the plan, or idling past tick 2^63 − 1 is a mistake of the caller's, and panics. A job that reaches the most that its task declared and isn't done is cut off.
+Releasing or withdrawing a task that isn't in the plan, passing ticks that aren't from 0 to 2^62 − 1, or idling past tick 2^63 − 1 is a mistake of the caller's, and panics. A job that reaches the most that its task declared and isn't done is cut off.
 
 ## Withdraw a job after a false trigger
 If a routine job shouldn't have been released, withdraw it, whether it's waiting or running. That takes no time, and its task may then release again without waiting out the period, though never twice in one tick.
@@ -172,7 +174,7 @@ These hold for any number of tasks, and any pattern of releases, withdrawals and
 - In an accepted set, no vital job is still pending at its real deadline. It ends only when you finish it, or when it has used all of its pessimistic cost. So one that stays within that cost is done in time.
 - A routine job ends by its deadline too, unless an overrun sheds it or puts it aside. No job is ever given a tick after its deadline.
 - The proof includes rounding virtual deadlines down to a tick, and doesn't assume the published theorem for EDF-VD. core/workload.stet has the argument.
-- Once it's made, a kernel doesn't panic or hang if you keep to the rules for its calls, unless your `log` does. So its own checks for a late job never fail.
+- Once it's made, a kernel doesn't panic or hang, unless your `log` does or you make one of the three mistakes above that panic. So its own checks for a late job never fail.
 
 **Acceptance**
 - A set is accepted exactly when it meets the two conditions above, with no rounding. So its vital tasks fit at their pessimistic costs, and a set that fits with no shedding is never rejected.
@@ -187,7 +189,8 @@ These hold for any number of tasks, and any pattern of releases, withdrawals and
 
 **Reporting ticks**
 - A job finishes or catches up only in a call of `finish` that names it.
-- `finish` is refused exactly when it doesn't name the job to run. A refusal changes nothing, logs nothing and lets no time pass.
+- `finish` is refused exactly when it doesn't name the job to run, or else passes more ticks than that job's budget. `advance` is refused exactly when there's a job to run and it passes more than the budget. `over_budget` has that budget.
+- A refusal changes nothing, logs nothing and lets no time pass.
 
 **Releases**
 - A release is refused exactly when it's too soon, or after tick 2^62 − 1. A refusal changes nothing and logs nothing.

@@ -156,15 +156,18 @@ pub WithdrawError is Shown {
   }
 }
 
-// Why some ticks weren't counted.
+// Why some ticks weren't counted. If both apply, it's the first.
 pub type TurnError =
   // The job that was named as done isn't the one to run, or there's none to run.
   | wrong_job
+  // They were more than this budget, which is that of the job to run.
+  | over_budget(Int)
 
 pub TurnError is Shown {
   fn text(self) -> Text {
     match self {
       :wrong_job => "that job isn't the one to run"
+      :over_budget(budget) => "the job's budget is only {budget.with_noun("tick", "ticks")}"
     }
   }
 }
@@ -495,9 +498,15 @@ fn Slot.end_of_hold(self) -> Int {
   @job.released + (wait else panic("a job is within its cost"))
 }
 
-// Says that some ticks have passed, and that the running job, if there is one, isn't done.
-pub fn Kernel.advance(edit self, ticks: Ticks, log: fn(Event)) {
-  require if @running() is some(turn) { ticks <= turn.budget }
+// Says that some ticks have passed, and that the running job, if there is one, isn't done. If this
+// fails, nothing changes.
+pub fn Kernel.advance(edit self, ticks: Ticks, log: fn(Event)) fails TurnError {
+  claim if fails { self == old self and report never called }
+  claim if (old self).running() is some(turn) and ticks > turn.budget {
+    fails :over_budget(budget) and budget == turn.budget
+  } else {
+    succeeds
+  }
 
   // Shedding starts exactly when a vital job overruns, and stops when the last vital job ends.
   claim if old @overrun is none { (@overrun is not none) == (old self).would_overrun(ticks) }
@@ -511,15 +520,17 @@ pub fn Kernel.advance(edit self, ticks: Ticks, log: fn(Event)) {
 
   claim before report(event, _) { (old self).is_fairly_blamed(event) }
 
-  claim @follows(old self, ticks, is_done: false)
-  claim @backlog_follows(old self, ticks, is_done: false)
-  claim @holds_follow(old self, ticks, is_done: false)
+  claim if succeeds { @follows(old self, ticks, is_done: false) }
+  claim if succeeds { @backlog_follows(old self, ticks, is_done: false) }
+  claim if succeeds { @holds_follow(old self, ticks, is_done: false) }
   claim before report(event, _) { (old self).is_true_report(event, ticks, is_done: false) }
   claim before report(event, _) {
     every report(earlier, _) returned _ { earlier != event }
   }
 
   claim @has_reported_changes(old self)
+
+  if @running() is some(turn) and ticks > turn.budget { fail :over_budget(turn.budget) }
 
   turn = @ready_turn() else {
     @spend_spare_time(ticks, is_done: false, log)
@@ -537,15 +548,15 @@ pub fn Kernel.advance(edit self, ticks: Ticks, log: fn(Event)) {
 // them. If this fails, nothing changes.
 pub fn Kernel.finish(edit self, task: Size, number: Int, ticks: Ticks, log: fn(Event))
     fails TurnError {
-  require if @running() is some(turn) and turn.job.task == task and turn.job.number == number {
-    ticks <= turn.budget
-  }
-
   claim if fails { self == old self and report never called }
   claim if (old self).running() is some(turn)
       and turn.job.task == task
       and turn.job.number == number {
-    succeeds
+    if ticks > turn.budget {
+      fails :over_budget(budget) and budget == turn.budget
+    } else {
+      succeeds
+    }
   } else {
     fails :wrong_job
   }
@@ -572,6 +583,7 @@ pub fn Kernel.finish(edit self, task: Size, number: Int, ticks: Ticks, log: fn(E
 
   turn = @running() else fail :wrong_job
   if turn.job.task != task or turn.job.number != number { fail :wrong_job }
+  if ticks > turn.budget { fail :over_budget(turn.budget) }
 
   if @ready_turn() is not none {
     @retire(turn, ticks, is_done: true, log)

@@ -17,7 +17,9 @@ pub fn run(plan: Plan, until: Ticks, cost_of: fn(Job) -> Ticks, log: fn(Event)) 
   while releases.first() is some(next) {
     // No job runs between the releases of one tick.
     if kernel.now < next.time { run_jobs(edit kernel, costs, next.time, log) }
-    if kernel.now < next.time { kernel.advance(next.time - kernel.now, log) }
+    if kernel.now < next.time {
+      kernel.advance(next.time - kernel.now, log) catch _ { panic("idling is never refused") }
+    }
 
     job = kernel.release(next.task, log) catch _ { panic("a periodic release is never refused") }
     costs[job.task] = cost_of(job)
@@ -41,10 +43,10 @@ fn run_jobs(edit kernel: Kernel, costs: [Int], stop: Int, log: fn(Event)) {
     allowed = min(turn.budget, stop - kernel.now)
     if needed <= allowed {
       kernel.finish(turn.job.task, turn.job.number, needed, log) catch _ {
-        panic("the running job is never refused")
+        panic("the running job is within its budget")
       }
     } else {
-      kernel.advance(allowed, log)
+      kernel.advance(allowed, log) catch _ { panic("the running job is within its budget") }
     }
   }
 }

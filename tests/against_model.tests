@@ -21,12 +21,34 @@ fn finish_empty_jobs(edit kernel: Kernel, costs: [Int], edit events: List<Event>
   }
 }
 
+// Passes too many ticks, and names a job at random. The model isn't told of these calls.
+fn make_mistakes(edit kernel: Kernel, edit rng: Rng, task_count: Int, edit events: List<Event>) {
+  running = kernel.running()
+  if running is some(turn) {
+    ticks = turn.budget + 1 + rng.below(3)
+    expect kernel.advance(ticks, event => events.push(event)) fails :over_budget(budget)
+      and budget == turn.budget
+    expect kernel.finish(
+      turn.job.task,
+      turn.job.number,
+      ticks,
+      event => events.push(event),
+    ) fails error and error == :over_budget(turn.budget)
+  }
+
+  (task, number) = (rng.below(task_count + 1), rng.below(4))
+  if running?.job.task != task or running?.job.number != number {
+    expect kernel.finish(task, number, rng.below(9), event => events.push(event)) fails :wrong_job
+  }
+}
+
 test "the kernel agrees with the model, when jobs come and go at any time" (seed: u64) {
   withdraws = each(false, true)
   var rng = random.new(seed)
   tasks = sets.tight_set(edit rng)
   var kernel = Kernel(Plan(tasks)), events = List<Event>(), costs = List.filled(tasks.size, 0)
   var plain = Model(tasks, model.virtual_deadlines(tasks) else panic("the set is accepted"))
+  var mistakes = random.new(~seed)
   for _ in 0..200 {
     for at, task in tasks {
       if withdraws and rng.below(6) == 0 {
@@ -50,6 +72,7 @@ test "the kernel agrees with the model, when jobs come and go at any time" (seed
     }
 
     finish_empty_jobs(edit kernel, costs, edit events)
+    make_mistakes(edit kernel, edit mistakes, tasks.size, edit events)
     running = kernel.running()?.job
     expect plain.tick() == running.map(job => Int(job.task))
     if running is some(job) and job.ticks_used + 1 == costs[job.task] {

@@ -60,15 +60,34 @@ test "a job that can't exist isn't the one to run either" {
 test "a timer that's one tick late is refused, and the job carries on" {
   var bench = usual_bench()
   bench.release(flame)
-  bench.advance(5)
+  expect bench.advance(5) fails late and "{late}" == "the job's budget is only 4 ticks"
   expect bench.finish(flame, 0, ticks: 5) fails done
     and "{done}" == "the job's budget is only 4 ticks"
   expect bench.kernel.now == 0 and bench.kernel.overrun is none
   bench.advance(4)
-  bench.advance(7)
+  expect bench.advance(7) fails later and "{later}" == "the job's budget is only 6 ticks"
   bench.finish(flame, 0, ticks: 1)
   expect bench.lines() == [
     "tick 4: flame #0 overran its usual 4 ticks, so routine work is suspended, with 0 jobs waiting",
     "tick 5: no vital job is left, so routine work resumes after 1 tick",
   ]
+}
+
+test "a job put aside can't be given a tick after its deadline" {
+  var bench = Bench([Task.vital("flame", 20, 1, 10), Task.routine("count", 8, 3, patient: true)])
+  bench.release(flame)
+  bench.advance(1)
+  bench.release(count)
+  bench.finish(flame, 0, ticks: 7)
+  expect bench.finish(count, 0, ticks: 2) fails :over_budget(1)
+  expect bench.advance(2) fails error and "{error}" == "the job's budget is only 1 tick"
+}
+
+test "any number of ticks may pass while idle, but not while a job is to run" {
+  longest = (1 << 62) - 1
+  var bench = usual_bench()
+  bench.advance(longest)
+  bench.release(gas)
+  expect bench.advance(longest) fails :over_budget(8)
+  expect bench.finish(gas, 0, ticks: longest) fails :over_budget(8)
 }
