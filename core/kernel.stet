@@ -529,6 +529,7 @@ pub fn Kernel.advance(edit self, ticks: Ticks, log: fn(Event)) fails TurnError {
   }
 
   claim @has_reported_changes(old self)
+  claim if succeeds { (old self).has_named_long_job(ticks, is_done: false) }
 
   if @running() is some(turn) and ticks > turn.budget { fail :over_budget(turn.budget) }
 
@@ -580,6 +581,7 @@ pub fn Kernel.finish(edit self, task: Size, number: Int, ticks: Ticks, log: fn(E
   }
 
   claim @has_reported_changes(old self)
+  claim if succeeds { (old self).has_named_long_job(ticks, is_done: true) }
 
   turn = @running() else fail :wrong_job
   if turn.job.task != task or turn.job.number != number { fail :wrong_job }
@@ -680,6 +682,7 @@ fn Kernel.retire(edit self, turn: Turn, ticks: Ticks, is_done: Bool, log: fn(Eve
   }
 
   claim @has_reported_changes(old self)
+  claim (old self).has_named_long_job(ticks, is_done)
 
   task = turn.job.task
   @now += ticks

@@ -186,6 +186,20 @@ spec fn Kernel.would_overrun(self, ticks: Int) -> Bool {
     and slot.usual_cost < slot.pessimistic_cost
 }
 
+// Whether these ticks would leave a vital job past its usual cost, though it didn't start the
+// overrun.
+spec fn Kernel.would_run_long(self, ticks: Int) -> Bool {
+  @ready_turn() is some(turn)
+    and @slots.get(turn.job.task) is some(slot)
+    and slot.is_vital
+    and turn.job.ticks_used + ticks > slot.usual_cost
+    and not (@overrun is some(overrun) and is_same_job(overrun.job, turn.job))
+}
+
+spec fn is_same_job(job: Job, other: Job) -> Bool {
+  job.task == other.task and job.number == other.number
+}
+
 // Whether the running job ends after these ticks: it's done, or has used the most that it declared.
 spec fn Kernel.would_end(self, ticks: Int, is_done: Bool) -> Bool {
   @ready_turn() is some(turn)
@@ -378,6 +392,17 @@ spec fn Kernel.has_reported_changes(self, earlier: Kernel) -> Bool {
         else => false
       }
     })
+}
+
+// If these ticks end a vital job that has taken more than its usual cost, a report's log names it.
+// The job that started the overrun was named then. A report doesn't keep `finished`, and the line
+// for `resumed` names no job.
+spec fn Kernel.has_named_long_job(self, ticks: Int, is_done: Bool) -> Bool {
+  if @would_end(ticks, is_done) and @would_run_long(ticks) and @ready_turn() is some(turn) {
+    any report(event, _) returned _ {
+      is_same_job(event.job, turn.job) and event.what is not :finished | :resumed(_)
+    }
+  }
 }
 
 // Whether `plain` has no patient task, and differs only in that and in having no jobs put aside.
