@@ -17,13 +17,14 @@ The rules outrank the ticket, so where the withdrawn job has held up another, it
 9. A withdrawn job gets no more ticks, and ends exactly once, in the log.
 10. A refused call changes nothing, logs nothing and lets no time pass.
 11. Driven by hand, a job finishes or catches up only if the caller named it.
+12. Every vital job that takes more than its usual cost is named in a report's log by its end.
 
 ## Other rules
 - Periods and declared costs are from 1 to 2^62 − 1 ticks, and no job is released after that tick. A job's real cost may be 0, and then it's done as soon as its turn comes.
 - A job that takes exactly its usual cost hasn't overrun.
 - A routine job that passes its cost is cut off, and nothing is shed. The same goes for a vital job whose two costs are equal.
 - The idle moment is when the last pending vital job ends. In a simulation, a job that's released at that very tick comes after it, so a routine one runs. If you drive a kernel yourself, the order of your calls decides.
-- Only the overrun that starts the shedding is logged. Another before the idle moment changes nothing.
+- A second vital job that passes its usual cost before the idle moment changes nothing in what runs, and is logged only when it ends. That includes a later job of the task that started the overrun.
 - A suspended job that isn't patient is shed, and its task resumes with the next job that it releases.
 - Suspended jobs are logged as shed or put aside at the idle moment, by deadline and then by listing, so they may come after jobs that were released later.
 - Of two jobs that are due at the same tick, the one whose task was listed first runs, even if the other has started.

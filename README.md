@@ -33,6 +33,12 @@ tick 18: no vital job is left, so routine work resumes after 7 ticks
 
 Every task is released at tick 0 and then once a period, and the run goes on until all of those jobs have ended. `report.tallies` counts how each task's jobs ended. For a long run, `simulate_into` passes you each event and keeps none. demo/main.stet is a larger example.
 
+A job that's shed names the overrun that started the pause, but other vital jobs may run long before it's over. Each of those gets an `also_overran` event just after its `finished`, before anything is shed or put aside or resumes. The log keeps it, and no tally counts it. One that's cut off is named by that instead.
+
+```text
+tick 12: trim #0 also overran its usual 1 tick, and took 10 ticks
+```
+
 ## Let patient jobs catch up
 A short overrun can throw away work that there was ample time for. Declare a routine task `patient: true`, and where its job would be shed, it's *put aside* instead, if its deadline is still ahead. It keeps the work that it has done.
 
@@ -202,6 +208,7 @@ These hold for any number of tasks, and any pattern of releases, withdrawals and
 - Shedding starts exactly when the running job is vital, has used its usual cost, isn't done and has some pessimistic cost left. It stops exactly when the last pending vital job ends.
 - The jobs that an overrun sheds or puts aside are exactly the routine ones that were pending at the switch and not already put aside, or were released before the idle moment. Each is reported once as shed or put aside, with that overrun.
 - No job leaves the kernel, and shedding never starts or stops, without an event. Each event has the right tick and job, and the number of suspended jobs is exact.
+- A vital job that takes more than its usual cost is named by the time that it ends, in an event that a `Report` keeps. It gets `also_overran` exactly when it finishes and didn't start the overrun.
 - A `Report` counts each event for the right task, and keeps all but `finished` in its log.
 - The switch changes no queue, and no job but the one that overran.
 - Once it's made, a kernel allocates no memory. Your `log` may, as it does if it records events in a `Report`.

@@ -22,6 +22,8 @@ pub type Happening =
   | withdrawn
   // The job overran, and the kernel has switched to running only vital jobs.
   | overran(Overrun)
+  // The vital job has just finished, past its usual cost, but another job started the overrun.
+  | also_overran
   // The routine job will never be done, because of this overrun.
   | shed(Overrun)
   // The patient job would have been shed because of this overrun, and waits for spare time instead.
@@ -44,6 +46,10 @@ pub fn Event.explain(self, plan: Plan) -> Text {
     :overran(overrun) => {
       waiting = overrun.suspended.with_noun("job", "jobs")
       "{name} overran its usual {used}, so routine work is suspended, with {waiting} waiting"
+    }
+    :also_overran => {
+      usual = plan.tasks[@job.task].usual_cost.with_noun("tick", "ticks")
+      "{name} also overran its usual {usual}, and took {used}"
     }
     :shed(cause) | :put_aside(cause) => {
       fate = if @what is :shed(_) { "shed" } else { "put aside" }

@@ -691,6 +691,10 @@ fn Kernel.retire(edit self, turn: Turn, ticks: Ticks, is_done: Bool, log: fn(Eve
   if @now > job.deadline { panic("a job in an accepted set missed its deadline") }
   if @slots[task].is_vital { @vital_queue.remove(task) } else { @routine_count -= 1 }
   report(Event { at: @now, job, what: if is_done { :finished } else { :cut_off } }, log)
+  if is_done and @overrun is some(cause) and job.ticks_used > @slots[task].usual_cost {
+    has_started_it = cause.job.task == task and cause.job.number == job.number
+    if not has_started_it { report(Event { at: @now, job, what: :also_overran }, log) }
+  }
 
   if @overrun is none { @usual_queue.remove(task) }
   proof count_changes_at(old @slots, old @usual_queue, @slots, @usual_queue, task)
@@ -698,7 +702,7 @@ fn Kernel.retire(edit self, turn: Turn, ticks: Ticks, is_done: Bool, log: fn(Eve
   proof jobs_are_in_time(@workload())
   if @overrun is some(cause) and @vital_queue.is_empty() {
     // This and the next such step keep the proof that no event is repeated short.
-    prove every report(event, _) returned _ { event.what is :finished | :cut_off }
+    prove every report(event, _) returned _ { event.what is :finished | :cut_off | :also_overran }
     shed_suspended(edit @usual_queue, edit @backlog, @slots, @now, cause, log)
     proof empty_queue_has_no_jobs(@slots, @usual_queue)
     @routine_count = 0

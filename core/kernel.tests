@@ -26,6 +26,7 @@ fn line(event: Event) -> Text {
     :cut_off => "cut off"
     :withdrawn => "withdrawn"
     :overran(overrun) => "suspended {overrun.suspended}"
+    :also_overran => "also overran"
     :shed(cause) => "shed for {cause.at}"
     :put_aside(cause) => "put aside for {cause.at}"
     :resumed(cause) => "ended {cause.at}"

@@ -59,7 +59,7 @@ pub fn Report.record(edit self, event: Event) {
     :cut_off => tally.cut_off += 1
     :shed(_) => tally.shed += 1
     :withdrawn => tally.withdrawn += 1
-    :overran(_) | :put_aside(_) | :resumed(_) => {}
+    :overran(_) | :also_overran | :put_aside(_) | :resumed(_) => {}
   }
 
   @log.push(event)

@@ -13,6 +13,14 @@ test "catching up is tallied as finishing, being put aside isn't tallied, and bo
   expect report.log == [put_aside, caught_up]
 }
 
+test "a job that also overran is logged, and not tallied" {
+  var report = Report(Plan([Task.vital("flame", 9, 1, 4)]))
+  job = Job { task: 0, number: 1, released: 9, deadline: 18, ticks_used: 2 }
+  also_overran = Event { at: 14, job, what: :also_overran }
+  report.record(also_overran)
+  expect report.tallies == [Tally {}] and report.log == [also_overran]
+}
+
 test "a withdrawal is logged, and tallied in no other way" {
   var report = Report(Plan([Task.routine("tally", 9, 4)]))
   job = Job { task: 0, number: 1, released: 9, deadline: 18, ticks_used: 2 }

@@ -11,6 +11,10 @@ test "a flicker sheds four routine jobs, and no vital job is late" {
 
     tick 402: flame watch #20 overran its usual 2 ticks, so routine work is suspended, with 3 jobs waiting
     tick 425: ware count #17 was shed on release, because flame watch #20 overran at tick 402
+    tick 426: flame watch #21 also overran its usual 2 ticks, and took 6 ticks
+    tick 427: burner trim #8 also overran its usual 5 ticks, and took 15 ticks
+    tick 446: flame watch #22 also overran its usual 2 ticks, and took 6 ticks
+    tick 448: heat limit #4 also overran its usual 5 ticks, and took 15 ticks
     tick 448: ware count #16 was shed after 0 ticks of work, because flame watch #20 overran at tick 402
     tick 448: gas totals #8 was shed after 0 ticks of work, because flame watch #20 overran at tick 402
     tick 448: trend chart #2 was shed after 0 ticks of work, because flame watch #20 overran at tick 402

@@ -17,6 +17,10 @@ type Onlooker {
   has_held_up: List<Bool>,
   held_until: List<Int>,
   overrun_at: Int? = none,
+  // The task whose pending job started the overrun.
+  first_to_overrun: Int? = none,
+  // The event that has to come next, since a job that ran long has finished without being named.
+  owed: Event? = none,
   // Routine jobs that were pending at the switch, and haven't been reported as shed or put aside.
   suspended: List<Job> = [],
   aside: List<Aside> = [],
@@ -45,6 +49,11 @@ fn Onlooker.hear_last(edit self, task: Task, aside: Aside, event: Event) {
 fn Onlooker.hear(edit self, tasks: [Task], event: Event) {
   job = event.job
   task = tasks[job.task]
+  if @owed.take() is some(owed) {
+    expect event == owed
+    return
+  }
+
   if @aside.find_where(other => other.job.task == job.task and other.job.number == job.number)
       is some(at) {
     @hear_last(task, @aside.remove(at), event)
@@ -56,11 +65,17 @@ fn Onlooker.hear(edit self, tasks: [Task], event: Event) {
       expect @pending[job.task] == job and event.at <= job.deadline
       if event.what is :cut_off { expect job.ticks_used == task.pessimistic_cost }
       @pending[job.task] = none
+      if @first_to_overrun == job.task {
+        @first_to_overrun = none
+      } else if event.what is :finished and job.ticks_used > task.usual_cost {
+        @owed = Event { ..event, what: :also_overran }
+      }
     }
     :overran(overrun) => {
       expect @overrun_at is none and task.is_vital and @pending[job.task] == job
       expect job.ticks_used == task.usual_cost
       @overrun_at = event.at
+      @first_to_overrun = job.task
       for at, other in tasks {
         if not other.is_vital and @pending[at].take() is some(routine) { @suspended.push(routine) }
       }
@@ -82,6 +97,7 @@ fn Onlooker.hear(edit self, tasks: [Task], event: Event) {
       expect @pending.all(other => other is none)
       @overrun_at = none
     }
+    :also_overran => panic("no job that ran long has just finished unnamed")
     :caught_up => panic("it was never put aside")
     :withdrawn => {
       expect @pending[job.task] == job and not task.is_vital and @overrun_at is none
@@ -180,7 +196,7 @@ fn World.successors(self, tasks: [Task]) -> List<World> {
 
 // Worlds with the same summary differ only by a shift in time, and in what their events will say.
 fn World.summary(self, tasks: [Task]) -> List<Int> {
-  var parts: List<Int> = [Int(@seen.overrun_at is none)]
+  var parts: List<Int> = [Int(@seen.overrun_at is none), @seen.first_to_overrun else -1]
   for at, job in @seen.pending {
     parts.push(max(@seen.earliest_release[at] - @kernel.now, 0))
     parts.push(job?.ticks_used else -1)
@@ -214,6 +230,7 @@ fn try_every_run(tasks: [Task]) {
   while waiting.pop() is some(world) {
     for next in take world.successors(tasks) {
       expect next.seen.pending.all(job => (job?.deadline else Int.max_value()) > next.kernel.now)
+      expect next.seen.owed is none
       summary = next.summary(tasks)
       if visited.has(summary) { continue }
       visited.add(summary)

@@ -37,7 +37,7 @@ test "at the largest times, each job comes on time, gets its cost and ends once"
 
   expect costs.size == plan.tasks.sum(task => until.ceil_div(task.period))
   for event in events {
-    if event.what is :overran(_) | :put_aside(_) | :resumed(_) { continue }
+    if event.what is :overran(_) | :also_overran | :put_aside(_) | :resumed(_) { continue }
 
     job = event.job
     task = plan.tasks[job.task]

@@ -137,6 +137,14 @@ fn Model.settle(edit self, at: Int) {
       job,
       what: if job.ticks_used == cost { done } else { :cut_off },
     })
+
+    if job.ticks_used == cost and cost > task.usual_cost {
+      has_started_overrun = @events.any(event => {
+        event.what is :overran(_) and event.job.task == job.task and event.job.number == job.number
+      })
+
+      if not has_started_overrun { @events.push(Event { at: @now, job, what: :also_overran }) }
+    }
   } else if job.ticks_used == task.usual_cost and @overrun is none {
     overrun = Overrun { at: @now, job, suspended: @ordinary_count() - @vital_count() }
     @overrun = overrun
