@@ -189,3 +189,21 @@ test "a hold is rounded up, and exact for the longest periods" {
   bench.withdraw(count)
   expect bench.release(count) fails :too_soon(until) and until == (1 << 61) + 1
 }
+
+fn refusal_of(edit bench: Bench, task: Size) -> Text {
+  bench.release(task) catch error { return "{error}" }
+  panic("the release was let in")
+}
+
+test "a refusal blames the period only if it names the period's end" {
+  var bench = with_count_held()
+  bench.advance(1)
+  expect refusal_of(edit bench, count)
+    == "the task must wait after a withdrawal, until tick 20 at the latest"
+  bench.finish(gas, 0, ticks: 7)
+  expect bench.release(count) == count_job(1, released: 12, deadline: 37)
+  expect refusal_of(edit bench, count) == "the task's period isn't over until tick 37"
+  bench.withdraw(count)
+  expect refusal_of(edit bench, count)
+    == "the task must wait after a withdrawal, until tick 13 at the latest"
+}
