@@ -66,6 +66,7 @@ pub type Kernel {
   }
   claim @routine_count == routine_jobs(@slots, @usual_queue)
   claim 0 <= @spare_at <= @now
+  claim every slot in @slots { 0 <= slot.held_until <= slot.job.deadline <= @now + slot.period }
 
   // Routine work is never shed while the processor is idle.
   claim if @overrun is not none {
@@ -86,10 +87,13 @@ pub type Kernel {
       and every at, slot in @slots { slot.declares_same((old @slots)[at]) }
   }
 
-  // Only a release moves the number of a task's next job, and only that or a withdrawal sets its
-  // time.
+  // Only a release moves the number of a task's next job or the end of its period, and only that or
+  // a withdrawal sets the job's time.
   claim every method except [release] {
-    every at, slot in old @slots { @slots.get(at)?.release_count == slot.release_count }
+    every at, slot in old @slots {
+      @slots.get(at)?.release_count == slot.release_count
+        and @slots.get(at)?.period_end() == slot.period_end()
+    }
   }
 
   claim every method except [release, withdraw] {
@@ -320,11 +324,15 @@ pub fn Kernel.release(edit self, task: Size, log: fn(Event)) -> ignorable Job fa
     succeeds or fails :clock_ran_out
   }
 
+  // A refusal blames the period only if it names the tick at which that ends.
+  claim if fails :too_soon(earliest) { earliest == @slots[task].period_end() }
+
   claim if succeeds {
     result.task == task
       and result.released == @now
       and result.deadline == @now + @slots[task].period
       and result.ticks_used == 0
+      and @slots[task].period_end() == result.deadline
       and @slots[task].earliest_release == result.deadline
       and @slots[task].held_until == 0
       and not @slots[task].has_held_up
