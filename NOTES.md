@@ -1,9 +1,7 @@
 # Notes
 
 ## Open questions about the spec
-**Is it acceptable that a task sometimes has to wait after a withdrawal?** The ticket lets it release again at once, with its whole cost. But the ticks that the withdrawn job used aren't given back, so that can break rules 1 and 2. Take vital flame (period 16, both costs 8) and routine count (period 10, cost 5), both released at tick 0. If count is withdrawn and released again at tick 4, it runs until tick 9, and flame is done at 17, a tick late.
-
-The rules outrank the ticket, so where the withdrawn job has held up another, its task is *held*, as the last lines below say. In the example, count is refused as too soon until tick 8. A real car that passes during a hold still goes uncounted. The hold looks at no other job's slack, so it also refuses some releases that would have done no harm. To let every one in, acceptance would have to reserve time for false triggers, or the new job would have to go without a promise of its deadline.
+None.
 
 ## Rules that must always hold
 1. In an accepted set, a vital job that stays within its pessimistic cost is done by its real deadline, whatever the other jobs do.
@@ -37,6 +35,7 @@ The rules outrank the ticket, so where the withdrawn job has held up another, it
 - A job put aside gets no turn at its deadline. So if time is next spare just then, it's shed, even if its real cost is 0.
 - A job put aside that's shed after all names the overrun that put it aside, whatever has overrun since.
 - A routine task's pending job can be withdrawn, unless an overrun is in force or the job is put aside. The task may then release again from the tick after that job's release, unless it's held.
+- Deadlines outrank an early release, so a hold looks at no other job's slack, and refuses some releases that would have done no harm.
 - A task is held only if another job was waiting when its withdrawn job last ran. Jobs put aside don't count as waiting.
 - A hold lasts for the same share of the period as the job used of its cost, counted from the job's release and rounded up to a tick. So it never outlasts the period.
-- A hold is over as soon as time is spare or an overrun starts, which may be before the tick that `too_soon` named.
+- A hold is over as soon as time is spare or an overrun starts, which may be before the tick that the refusal named.

@@ -104,7 +104,7 @@ fn main() {
 
 | Call | What it does |
 |-|-|
-| `release(task, log)` | Releases a job now. It fails if the task's last one was less than a period ago, unless that was withdrawn. |
+| `release(task, log)` | Releases a job now. It fails with `too_soon` and the period's end if the task's last one was less than a period ago, unless that was withdrawn. |
 | `withdraw(task, log)` | Ends a routine task's pending job now, as the next section shows. |
 | `running()` | Returns the job to run and its budget, or none if there's no job. |
 | `advance(ticks, log)` | Time has passed, and the running job, if any, isn't done. |
@@ -166,7 +166,13 @@ The new job has the next number and its whole cost, and its period counts from i
 | `suspended` | An overrun is in force. |
 | `no_job` | The task has no pending job, or only one that's put aside. |
 
-**The next release can still be too soon.** The ticks that a withdrawn job used can't be given back, and a whole new job on top of them could make another job late, even a vital one. So if another job was waiting when the withdrawn one last ran, its task is *held* for the same share of its period as the job used of its cost, counted from the job's release and rounded up. Had count kept a job waiting above, it would have been held until tick 10, for 2 ticks of its 5. `release` then fails with `too_soon` and that tick. A hold ends sooner if time becomes spare or an overrun starts, and jobs put aside don't count as waiting.
+**The next release may still have to wait.** The ticks that a withdrawn job used can't be given back, and a whole new job on top of them could make another job late, even a vital one. So if another job was waiting when the withdrawn one last ran, its task is *held* for the same share of its period as the job used of its cost, counted from the job's release and rounded up. Had count kept a job waiting above, it would have been held until tick 10, for 2 ticks of its 5. A hold ends sooner if time becomes spare or an overrun starts, and jobs put aside don't count as waiting.
+
+During a hold, or in the tick of the withdrawn job's release, `release` fails with `after_withdrawal` and the tick by which the wait will be over. It may be worth trying again before then. If that tick is the period's end, it fails with `too_soon` as usual.
+
+```text
+the task must wait after a withdrawal, until tick 10 at the latest
+```
 
 ## Which sets are accepted
 A load is a sum of cost / period. Let R be the routine load, U the usual vital load and P the pessimistic one. A vital task's virtual deadline is its period times x = U / (1 − R), rounded down to a tick. A set is accepted if R + U ≤ 1 and xR + P ≤ 1, in fractions of any size. That test is sufficient but not necessary, so a set that it rejects might still have worked.
@@ -201,7 +207,7 @@ These hold for any number of tasks, and any pattern of releases, withdrawals and
 **Releases**
 - A release is refused exactly when it's too soon, or after tick 2^62 − 1. A refusal changes nothing and logs nothing.
 - It's too soon within a period of the task's last release. If that job was withdrawn, it's too soon only in the tick of that release, or during a hold.
-- `too_soon` has the tick by which the wait will be over. A hold may end before then.
+- The refusal has the tick by which the wait will be over, though a hold may end before then. It's `too_soon` if that's the period's end, and `after_withdrawal` if it's earlier.
 - A task's jobs are numbered 0, 1, 2 and so on.
 
 **Shedding**

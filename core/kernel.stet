@@ -66,7 +66,9 @@ pub type Kernel {
   }
   claim @routine_count == routine_jobs(@slots, @usual_queue)
   claim 0 <= @spare_at <= @now
-  claim every slot in @slots { 0 <= slot.held_until <= slot.job.deadline <= @now + slot.period }
+  claim every slot in @slots {
+    0 <= slot.held_until <= slot.job.deadline <= @now + slot.period
+  }
 
   // Routine work is never shed while the processor is idle.
   claim if @overrun is not none {
@@ -134,14 +136,21 @@ type Slot {
 // The job that should be running, and the most ticks that it may run before the kernel is told.
 pub data Turn { job: Job, budget: Int }
 
-// Why a job wasn't released. `too_soon` has the earliest time at which it can be, though a hold
-// after a withdrawal may be lifted before then.
-pub type ReleaseError = too_soon(Int) | clock_ran_out
+// Why a job wasn't released.
+pub type ReleaseError =
+  // The task may release again when its period is over, at this tick.
+  | too_soon(Int)
+  // Its last job was withdrawn, and it may release again by this tick, which is before the period
+  // is over. A hold may be lifted sooner still.
+  | after_withdrawal(Int)
+  | clock_ran_out
 
 pub ReleaseError is Shown {
   fn text(self) -> Text {
     match self {
       :too_soon(earliest) => "the task's period isn't over until tick {earliest}"
+      :after_withdrawal(latest) =>
+        "the task must wait after a withdrawal, until tick {latest} at the latest"
       :clock_ran_out => "no job can be released after tick {max_ticks}"
     }
   }
@@ -319,13 +328,15 @@ pub fn Kernel.release(edit self, task: Size, log: fn(Event)) -> ignorable Job fa
   // after its release.
   claim fails == (old @now < (old self).may_release_at(task) or old @now > max_ticks)
   claim if old @now < (old self).may_release_at(task) {
-    fails :too_soon(earliest) and earliest == (old self).may_release_at(task)
+    fails :too_soon(tick) | :after_withdrawal(tick) and tick == (old self).may_release_at(task)
   } else {
     succeeds or fails :clock_ran_out
   }
 
-  // A refusal blames the period only if it names the tick at which that ends.
+  // A refusal blames the period only if it names the tick at which that ends, and a withdrawal only
+  // if it names an earlier one.
   claim if fails :too_soon(earliest) { earliest == @slots[task].period_end() }
+  claim if fails :after_withdrawal(latest) { latest < @slots[task].period_end() }
 
   claim if succeeds {
     result.task == task
@@ -357,7 +368,11 @@ pub fn Kernel.release(edit self, task: Size, log: fn(Event)) -> ignorable Job fa
   }
 
   next_release = @next_release(task)
-  if @now < next_release { fail :too_soon(next_release) }
+  if @now < next_release {
+    if next_release < @slots[task].job.deadline { fail :after_withdrawal(next_release) }
+    fail :too_soon(next_release)
+  }
+
   if @now > max_ticks { fail :clock_ran_out }
 
   edit slot = @slots[task]

@@ -101,7 +101,13 @@ fn check_withdrawals(plan: Plan) {
 
 // Returns the tick at which to try again.
 fn try_release(edit kernel: Kernel, task: Size, edit released: [Int], edit report: Report) -> Int {
-  job = kernel.release(task, event => report.record(event)) catch :too_soon(tick) { return tick }
+  job = kernel.release(task, event => report.record(event)) catch error {
+    match error {
+      :too_soon(tick) | :after_withdrawal(tick) => return tick
+      :clock_ran_out => panic("the run ends long before the clock does")
+    }
+  }
+
   released[task] += 1
   job.deadline
 }

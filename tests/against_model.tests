@@ -60,9 +60,8 @@ test "the kernel agrees with the model, when jobs come and go at any time" (seed
       }
 
       if rng.below(4) == 0 { continue }
-      if kernel.now < plain.next_release(at) {
-        expect kernel.release(at, event => events.push(event)) fails :too_soon(earliest)
-          and earliest == plain.next_release(at)
+      if plain.refusal(at) is some(reason) {
+        expect kernel.release(at, event => events.push(event)) fails error and error == reason
         continue
       }
 

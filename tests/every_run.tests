@@ -130,7 +130,8 @@ fn World.successors(self, tasks: [Task]) -> List<World> {
     if now < @seen.earliest_release[at] { continue }
     var next = copy self
     if now < @seen.held_until[at] {
-      expect next.kernel.release(at, _ => {}) fails :too_soon(tick) and tick == @seen.held_until[at]
+      expect next.kernel.release(at, _ => {}) fails :after_withdrawal(tick)
+        and tick == @seen.held_until[at]
       continue
     }
 

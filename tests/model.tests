@@ -1,7 +1,7 @@
 // A slow, plain scheduler, written from the spec. It has one list of jobs, searches it at every
 // tick, and shares no code with the package.
 
-import kiln { Event, Happening, Job, Overrun, Task, WithdrawError }
+import kiln { Event, Happening, Job, Overrun, ReleaseError, Task, WithdrawError }
 
 // Returns each task's virtual deadline, or none if the set isn't accepted. The product of the
 // periods has to be below 2^50.
@@ -41,9 +41,17 @@ pub fn Model.new(tasks: [Task], virtual_deadlines: [Int]) -> Model {
   Model { tasks, virtual_deadlines }
 }
 
-// The tick before which a task may not release a job.
-pub fn Model.next_release(self, task: Size) -> Int {
-  last = @released.last_where(job => job.task == task) else return 0
+// Why a task may not release a job now, or none if it may.
+pub fn Model.refusal(self, task: Size) -> ReleaseError? {
+  last = try @released.last_where(job => job.task == task)
+  tick = @next_release(last)
+  if @now >= tick { return none }
+  if tick < last.released + @tasks[task].period { :after_withdrawal(tick) } else { :too_soon(tick) }
+}
+
+// The tick before which a task may not release the job after its last.
+fn Model.next_release(self, last: Job) -> Int {
+  task = last.task
   job = @withdrawn.first_where(job => job.task == task and job.number == last.number)
     else return last.deadline
 

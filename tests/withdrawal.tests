@@ -31,7 +31,7 @@ test "a task never releases twice in one tick" {
   bench.release(count)
   bench.withdraw(count)
   expect bench.kernel.running() is none
-  expect bench.release(count) fails :too_soon(1)
+  expect bench.release(count) fails :after_withdrawal(1)
   expect bench.withdraw(count) fails :no_job
   bench.advance(1)
   expect bench.release(count) == count_job(1, released: 1, deadline: 26)
@@ -128,9 +128,9 @@ test "a task is held where releasing it at once would make another job late" {
   bench.release(count)
   bench.advance(4)
   bench.withdraw(count)
-  expect bench.release(count) fails :too_soon(8)
+  expect bench.release(count) fails :after_withdrawal(8)
   bench.advance(3)
-  expect bench.release(count) fails :too_soon(8)
+  expect bench.release(count) fails :after_withdrawal(8)
   bench.advance(1)
   expect bench.release(count) == count_job(1, released: 8, deadline: 18)
   bench.finish(flame, 0, ticks: 4)
@@ -160,7 +160,7 @@ fn with_count_held() -> Bench {
   bench.release(gas)
   bench.advance(4)
   bench.withdraw(count)
-  expect bench.release(count) fails :too_soon(20)
+  expect bench.release(count) fails :after_withdrawal(20)
   bench
 }
 
@@ -187,7 +187,7 @@ test "a hold is rounded up, and exact for the longest periods" {
   bench.release(count)
   bench.advance((1 << 60) + 1)
   bench.withdraw(count)
-  expect bench.release(count) fails :too_soon(until) and until == (1 << 61) + 1
+  expect bench.release(count) fails :after_withdrawal(until) and until == (1 << 61) + 1
 }
 
 fn refusal_of(edit bench: Bench, task: Size) -> Text {
@@ -206,4 +206,21 @@ test "a refusal blames the period only if it names the period's end" {
   bench.withdraw(count)
   expect refusal_of(edit bench, count)
     == "the task must wait after a withdrawal, until tick 13 at the latest"
+}
+
+test "a wait after a withdrawal that lasts the whole period is blamed on the period" {
+  var bench = Bench([Task.routine("count", 1, 1)])
+  bench.release(0)
+  bench.withdraw(0)
+  expect bench.release(0) fails :too_soon(1)
+}
+
+test "a withdrawal isn't blamed once the task has released again, even if that job was shed" {
+  var bench = with_count_held()
+  bench.release(flame)
+  bench.advance(4)
+  bench.release(count)
+  expect bench.release(count) fails :too_soon(33)
+  bench.finish(flame, 0, ticks: 1)
+  expect bench.release(count) fails :too_soon(33)
 }
