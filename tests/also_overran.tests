@@ -3,16 +3,16 @@
 import kiln { Plan, Task, Ticks }
 import ./bench { Bench }
 
-const a = 0
-const b = 1
-const c = 2
+pub const a = 0
+pub const b = 1
+pub const c = 2
 
 fn three_tasks() -> List<Task> {
   [Task.vital("a", 20, 1, 3), Task.vital("b", 20, 1, 10), Task.routine("c", 10, 1)]
 }
 
 // At tick 5, a #0 has overrun and finished, b #0 has had 3 ticks, and c #0 has been shed.
-fn with_b_running_long() -> Bench {
+pub fn with_b_running_long() -> Bench {
   var bench = Bench(three_tasks())
   bench.release(a)
   bench.release(b)

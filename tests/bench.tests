@@ -40,3 +40,8 @@ pub fn Bench.is_to_run(self, task: Int, number: Int, budget: Int) -> Bool {
 }
 
 pub fn Bench.lines(self) -> List<Text> { @report.log.map(event => event.explain(@plan)) }
+
+pub fn Bench.take_lines(edit self) -> List<Text> {
+  // All that a caller can do is read the log.
+  @lines()
+}
