@@ -174,6 +174,44 @@ During a hold, or in the tick of the withdrawn job's release, `release` fails wi
 the task must wait after a withdrawal, until tick 10 at the latest
 ```
 
+## Keep a report for a long run
+A report's log grows with every event that it keeps. `take_log()` returns those events in order, and leaves the log empty and the tallies as they were. Call it regularly, and memory doesn't grow however long the controller runs.
+
+```stet
+import plant/kiln { Plan, Report, Task }
+
+fn main() {
+  plan = Plan([
+    Task.vital("flame", period: 20, usual: 4, pessimistic: 10),
+    Task.routine("count", period: 25, cost: 5, patient: true),
+    Task.routine("gas", period: 50, cost: 8),
+  ])
+
+  // A day of 1 ms ticks, in which every job takes its pessimistic cost.
+  day = 86_400_000
+  var report = Report(plan), taken = 0
+  kiln.simulate_into(
+    plan,
+    day,
+    job => plan.tasks[job.task].pessimistic_cost,
+    event => {
+      report.record(event)
+
+      // A real controller would write these events out.
+      if report.log.size >= 1000 { taken += report.take_log().size }
+    },
+  )
+
+  taken += report.take_log().size
+  Console.print("{taken} events, and flame finished {report.tallies[0].finished} jobs")
+}
+```
+```text
+13824000 events, and flame finished 4320000 jobs
+```
+
+If you drive a kernel yourself, do the same between its calls.
+
 ## Which sets are accepted
 A load is a sum of cost / period. Let R be the routine load, U the usual vital load and P the pessimistic one. A vital task's virtual deadline is its period times x = U / (1 − R), rounded down to a tick. A set is accepted if R + U ≤ 1 and xR + P ≤ 1, in fractions of any size. That test is sufficient but not necessary, so a set that it rejects might still have worked.
 
@@ -215,7 +253,7 @@ These hold for any number of tasks, and any pattern of releases, withdrawals and
 - The jobs that an overrun sheds or puts aside are exactly the routine ones that were pending at the switch and not already put aside, or were released before the idle moment. Each is reported once as shed or put aside, with that overrun.
 - No job leaves the kernel, and shedding never starts or stops, without an event. Each event has the right tick and job, and the number of suspended jobs is exact.
 - A vital job that takes more than its usual cost is named by the time that it ends, in an event that a `Report` keeps. It gets `also_overran` exactly when it finishes and didn't start the overrun.
-- A `Report` counts each event for the right task, and keeps all but `finished` in its log.
+- A `Report` counts each event for the right task, and keeps all but `finished` in its log. `take_log` returns just what the log has, in order, empties it and changes no tally.
 - The switch changes no queue, and no job but the one that overran.
 - Once it's made, a kernel allocates no memory. Your `log` may, as it does if it records events in a `Report`.
 

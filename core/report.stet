@@ -17,7 +17,7 @@ pub data Tally {
 pub type Report {
   // One for each task, in the plan's order.
   pub readonly tallies: List<Tally>,
-  // Every event but `finished`, in order.
+  // Every event but `finished` since the log was last taken, in order.
   pub readonly log: List<Event> = [],
 }
 
@@ -63,4 +63,12 @@ pub fn Report.record(edit self, event: Event) {
   }
 
   @log.push(event)
+}
+
+// Takes the events out of the log, and leaves the tallies. Call this regularly in a long run, or
+// the log grows without limit.
+pub fn Report.take_log(edit self) -> List<Event> {
+  claim result == old @log and @log.is_empty() and @tallies == old @tallies
+
+  replace(edit @log, [])
 }

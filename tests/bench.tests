@@ -1,6 +1,6 @@
 // For tests that drive a kernel by hand.
 
-import kiln { Event, Job, Kernel, Plan, Report, Task, Ticks }
+import kiln { Job, Kernel, Plan, Report, Task, Ticks }
 
 pub const flame = 0
 pub const count = 1
@@ -41,9 +41,6 @@ pub fn Bench.is_to_run(self, task: Int, number: Int, budget: Int) -> Bool {
 
 pub fn Bench.lines(self) -> List<Text> { @report.log.map(event => event.explain(@plan)) }
 
-pub fn Bench.take_log(edit self) -> List<Event> {
-  // All that a caller can do is read the log.
-  @report.log
+pub fn Bench.take_lines(edit self) -> List<Text> {
+  @report.take_log().map(event => event.explain(@plan))
 }
-
-pub fn Bench.take_lines(edit self) -> List<Text> { @take_log().map(event => event.explain(@plan)) }

@@ -1,9 +1,8 @@
 // Taking the events out of a report, while recording goes on.
 
-import kiln { Event }
+import kiln { Event, Plan, Report }
 import random
 import ./also_overran { a, b, c, with_b_running_long }
-import ./bench { Bench }
 import ./sets
 
 test "taking the events empties the log, and leaves the tallies" {
@@ -29,23 +28,24 @@ test "taking the events empties the log, and leaves the tallies" {
 test "whenever events are taken, each comes out once and in order, and none is kept" (seed: u64) {
   var rng = random.new(seed), moments = random.new(~seed)
   tasks = sets.tight_set(edit rng)
-  var bench = Bench(tasks), costs = copy rng, events = List<Event>(), taken = List<Event>()
+  plan = Plan(tasks)
+  var report = Report(plan), costs = copy rng, events = List<Event>(), taken = List<Event>()
   kiln.simulate_into(
-    bench.plan,
+    plan,
     until: 300,
     job => sets.random_cost(edit costs, tasks[job.task]),
     event => events.push(event),
   )
 
   for event in events {
-    bench.report.record(event)
+    report.record(event)
     while moments.below(8) == 0 {
-      taken += bench.take_log()
-      expect bench.report.log.is_empty()
+      taken += report.take_log()
+      expect report.log.is_empty()
     }
   }
 
-  whole = kiln.simulate(bench.plan, until: 300, job => sets.random_cost(edit rng, tasks[job.task]))
-  expect taken + bench.report.log == whole.log
-  expect bench.report.tallies == whole.tallies
+  whole = kiln.simulate(plan, until: 300, job => sets.random_cost(edit rng, tasks[job.task]))
+  expect taken + report.log == whole.log
+  expect report.tallies == whole.tallies
 }
