@@ -275,7 +275,8 @@ These hold for any number of tasks, and any pattern of releases, withdrawals and
 - That `simulate` and `simulate_into` release each task once a period, give each job the cost that you asked for, end the jobs of a tick before its releases, withdraw nothing, and go on until the jobs put aside have ended. They run the proved kernel.
 - That `simulate` records every event in its report.
 - That your `log` gets the kernel's events and no others, and the order of the events at one tick.
-- The log's wording, and how a fraction is printed, reduced and compared.
+- That taking a report's events regularly keeps memory from growing. A script checks that the log stays short for a day of 1 ms ticks, and the memory itself was measured by hand.
+- The wording of the log and of refusals, and how a fraction is printed, reduced and compared.
 
 For 4,107 full sets of two or three small tasks, the tests try every pattern of releases, withdrawals and costs, and check the rules from the events alone, both with patient tasks and without. On random sets of up to eight tasks, the kernel and the simulation give the same events as a plain model, patience changes no other job's events, and simulations run to the last tick of the clock. A script runs a full set of 5,000 tasks, with and without patience, and with half of its routine jobs withdrawn.
 
