@@ -2,7 +2,9 @@
 // import it.
 
 import ./core/event { Event }
-import ./core/kernel { Kernel, alike_kernels_agree, alike_kernels_follow, report }
+import ./core/kernel {
+  Kernel, alike_kernels_agree, alike_kernels_follow, alike_kernels_switch, report,
+}
 import ./core/plan { Plan }
 import ./core/task { Ticks }
 
@@ -117,6 +119,7 @@ pub fn run_both(edit kernel: Kernel, edit plain: Kernel, ticks: Ticks, is_done: 
     plain.advance(ticks, _ => {})
   }
 
-  // Without this step, the proof needs a long search.
+  // Without these steps, the proof needs a long search.
+  proof alike_kernels_switch(old kernel, old plain, kernel, plain, ticks, is_done)
   proof alike_kernels_follow(old kernel, old plain, kernel, plain, ticks, is_done)
 }
