@@ -72,6 +72,23 @@ test "a simulation names it before anything is shed" {
   ]
 }
 
+test "a simulation names it before anything is put aside" {
+  plan = Plan([
+    Task.vital("a", 20, 1, 3),
+    Task.vital("b", 20, 1, 10),
+    Task.routine("c", 20, 1, patient: true),
+  ])
+
+  report = kiln.simulate(plan, until: 20, job => [2, 10, 1][job.task])
+  expect report.log.map(event => event.explain(plan)) == [
+    "tick 1: a #0 overran its usual 1 tick, so routine work is suspended, with 1 job waiting",
+    "tick 12: b #0 also overran its usual 1 tick, and took 10 ticks",
+    "tick 12: c #0 was put aside after 0 ticks of work, because a #0 overran at tick 1",
+    "tick 12: no vital job is left, so routine work resumes after 11 ticks",
+    "tick 13: c #0 caught up, with 7 ticks to spare",
+  ]
+}
+
 test "a job that takes just its usual cost during an overrun isn't named" {
   expect simulated_lines(cost_of_b: 1)[1..] == [
     "tick 3: c #0 was shed after 0 ticks of work, because a #0 overran at tick 1",

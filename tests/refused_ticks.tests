@@ -1,4 +1,4 @@
-// Calls that name the wrong job or pass too many ticks, in a kernel that's driven by hand.
+// Reporting ticks to a kernel that's driven by hand, and above all the calls that it refuses.
 
 import kiln { Tally, Task }
 import ./bench { Bench, count, flame, gas, usual_bench }
@@ -90,4 +90,22 @@ test "any number of ticks may pass while idle, but not while a job is to run" {
   bench.release(gas)
   expect bench.advance(longest) fails :over_budget(8)
   expect bench.finish(gas, 0, ticks: longest) fails :over_budget(8)
+}
+
+test "a job overruns if its last tick is reported by advance, but not if it's by finish" {
+  var bench = usual_bench()
+  for task in [flame, count, gas] { bench.release(task) }
+  var in_one_call = copy bench
+  in_one_call.finish(flame, 0, ticks: 4)
+  expect in_one_call.lines() == []
+
+  bench.advance(4)
+  bench.finish(flame, 0, ticks: 0)
+  expect bench.report.tallies[flame].finished == 1
+  expect bench.lines() == [
+    "tick 4: flame #0 overran its usual 4 ticks, so routine work is suspended, with 2 jobs waiting",
+    "tick 4: count #0 was shed after 0 ticks of work, because flame #0 overran at tick 4",
+    "tick 4: gas #0 was shed after 0 ticks of work, because flame #0 overran at tick 4",
+    "tick 4: no vital job is left, so routine work resumes after 0 ticks",
+  ]
 }

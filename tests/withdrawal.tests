@@ -1,6 +1,6 @@
 // Jobs that are withdrawn from a kernel that's driven by hand.
 
-import kiln { Job, Tally, Task }
+import kiln { Job, Tally, Task, Ticks }
 import sim
 import tasks
 import ./bench { Bench, count, flame, gas, usual_bench }
@@ -178,6 +178,44 @@ test "a hold is over once an overrun starts" {
   bench.release(count)
   expect bench.lines().last()
     == "tick 8: count #1 was shed on release, because flame #0 overran at tick 8"
+}
+
+test "two tasks can be held at once, each until its own tick" {
+  var bench = Bench(usual_bench().plan.tasks + [Task.routine("trend", 200, 20)])
+  trend = 3
+  for task in [count, gas, trend] { bench.release(task) }
+  bench.advance(2)
+  bench.withdraw(count)
+  bench.advance(2)
+  bench.withdraw(gas)
+  expect bench.release(count) fails :after_withdrawal(10)
+  expect bench.release(gas) fails :after_withdrawal(13)
+  bench.advance(6)
+  expect bench.release(count) == count_job(1, released: 10, deadline: 35)
+  expect bench.release(gas) fails :after_withdrawal(13)
+  bench.advance(3)
+  expect bench.release(gas)
+    == Job { task: gas, number: 1, released: 13, deadline: 63, ticks_used: 0 }
+}
+
+// Count runs for 2 ticks while gas waits, and then for these ticks alone, before it's withdrawn.
+fn with_count_withdrawn(ticks_alone: Ticks) -> Bench {
+  var bench = usual_bench()
+  bench.release(count)
+  bench.release(gas)
+  bench.advance(2)
+  bench.withdraw(gas)
+  if ticks_alone > 0 { bench.advance(ticks_alone) }
+  bench.release(flame)
+  bench.withdraw(count)
+  bench
+}
+
+test "a task is held only if another job was waiting when its job last ran" {
+  var free = with_count_withdrawn(ticks_alone: 1), held = with_count_withdrawn(ticks_alone: 0)
+  expect free.release(count) == count_job(1, released: 3, deadline: 28)
+  expect refusal_of(edit held, count)
+    == "the task must wait after a withdrawal, until tick 10 at the latest"
 }
 
 test "a hold is rounded up, and exact for the longest periods" {
