@@ -3,7 +3,7 @@
 
 import ./core/event { Event }
 import ./core/kernel {
-  Kernel, alike_kernels_agree, alike_kernels_follow, alike_kernels_switch, report,
+  Kernel, alike_kernels_agree, alike_kernels_follow, alike_kernels_switch, emit,
 }
 import ./core/plan { Plan }
 import ./core/task { Ticks }
@@ -50,13 +50,12 @@ pub fn finish_any_job(edit kernel: Kernel, task: Size, number: Int, ticks: Ticks
   kernel.finish(task, number, ticks, _ => {})
 }
 
-// The kernel's claims are about its calls of `report`, which passes each event on, once and as it
-// is.
+// The kernel's claims are about its calls of `emit`, which passes each event on, once and as it is.
 pub fn hear(event: Event) -> List<Event> {
   claim result == [event]
 
   var heard = List<Event>()
-  report(event, each_event => heard.push(each_event))
+  emit(event, each_event => heard.push(each_event))
   heard
 }
 

@@ -1,4 +1,4 @@
-// What the kernel reports. These are plain values, so reporting one allocates nothing.
+// The events that the kernel emits. These are plain values, so emitting one allocates nothing.
 
 import ./plan { Plan }
 

@@ -107,7 +107,7 @@ pub type Kernel {
 
   // A job finishes or catches up only if the caller names it, which only `finish` does.
   claim every pub method except [finish] {
-    before report(event, _) { event.what is not :finished | :caught_up }
+    before emit(event, _) { event.what is not :finished | :caught_up }
   }
 
 // A task and its latest job to be queued. Only a suspended job outlasts its period, so a task never
@@ -286,19 +286,19 @@ fn Kernel.spare_turn(self) -> Turn? {
 // Releases a task's next job now, and returns it. If that fails, nothing changes.
 pub fn Kernel.release(edit self, task: Size, log: fn(Event)) -> ignorable Job fails ReleaseError {
   require task < @slots.size
-  claim if fails { self == old self and report never called }
+  claim if fails { self == old self and emit never called }
   claim @overrun == old @overrun and @spare_at == old @spare_at
 
   // Any job that the task had put aside is shed first. Then the new one is shed or put aside,
   // exactly when it's routine and an overrun is in force.
   spec last = (old @backlog).of(task)
   claim if succeeds {
-    report.calls.size
+    emit.calls.size
       == Int(last is not none) + Int(@overrun is not none and not @slots[task].is_vital)
   }
 
-  claim before report(event, _) {
-    if last is some(aside) and report never called {
+  claim before emit(event, _) {
+    if last is some(aside) and emit never called {
       event.job == aside.job and event.what == :shed(aside.cause) and aside.job.deadline <= event.at
     } else {
       old @overrun is some(cause)
@@ -309,7 +309,7 @@ pub fn Kernel.release(edit self, task: Size, log: fn(Event)) -> ignorable Job fa
   }
 
   claim if succeeds {
-    every report(event, _) returned _ {
+    every emit(event, _) returned _ {
       event.at == @now and (event.job == result or event.job == last?.job)
     }
   }
@@ -385,10 +385,10 @@ pub fn Kernel.release(edit self, task: Size, log: fn(Event)) -> ignorable Job fa
 
   // The task's last job is due by now, so it's too late for that one to catch up.
   if slot.is_patient and @backlog.remove(task) is some(aside) {
-    report(Event { at: @now, job: aside.job, what: :shed(aside.cause) }, log)
+    emit(Event { at: @now, job: aside.job, what: :shed(aside.cause) }, log)
   }
 
-  // The slot's own job is left alone, as it may be a suspended one that's still to be reported.
+  // The slot's own job is left alone, as it may be a suspended one that's still to be shed.
   if not slot.is_vital and @overrun is some(cause) {
     shed_or_put_aside(edit @backlog, job, slot.is_patient, @now, cause, log)
     proof count_changes_at(old @slots, old @usual_queue, @slots, @usual_queue, task)
@@ -422,7 +422,7 @@ fn Kernel.next_release(self, task: Size) -> Int {
 // it's held for a part of it if the job has held up another. If this fails, nothing changes.
 pub fn Kernel.withdraw(edit self, task: Size, log: fn(Event)) -> ignorable Job fails WithdrawError {
   require task < @slots.size
-  claim if fails { self == old self and report never called }
+  claim if fails { self == old self and emit never called }
   claim if (old @slots)[task].is_vital {
     fails :vital
   } else if old @overrun is not none {
@@ -447,12 +447,12 @@ pub fn Kernel.withdraw(edit self, task: Size, log: fn(Event)) -> ignorable Job f
     @backlog.of(at) == if is_overdue { none } else { earlier }
   }
 
-  // The withdrawal is reported first, and then just those jobs, each once.
-  claim if succeeds { has_reported_fate(result) }
-  claim @has_reported_changes(old self)
-  claim before report(event, _) {
+  // The withdrawal is emitted first, and then just those jobs, each once.
+  claim if succeeds { has_emitted_fate(result) }
+  claim @has_emitted_changes(old self)
+  claim before emit(event, _) {
     event.at == old @now
-      and if report never called {
+      and if emit never called {
         event.what is :withdrawn and (old self).pending(task) == event.job
       } else {
         (old @backlog).of(event.job.task) is some(aside)
@@ -463,8 +463,8 @@ pub fn Kernel.withdraw(edit self, task: Size, log: fn(Event)) -> ignorable Job f
       }
   }
 
-  claim before report(event, _) {
-    every report(earlier, _) returned _ { earlier != event }
+  claim before emit(event, _) {
+    every emit(earlier, _) returned _ { earlier != event }
   }
 
   // The task may release from the tick after the job's release, unless the job has held up another.
@@ -500,7 +500,7 @@ pub fn Kernel.withdraw(edit self, task: Size, log: fn(Event)) -> ignorable Job f
   proof count_changes_at(old @slots, old @usual_queue, @slots, @usual_queue, task)
   proof hold_pays_for_work(@slots[task], @quiet_until(task))
   proof withdrawal_is_safe((old self).workload(), @workload(), task)
-  report(Event { at: @now, job, what: :withdrawn }, log)
+  emit(Event { at: @now, job, what: :withdrawn }, log)
   if @usual_queue.is_empty() {
     @spare_at = @now
     proof idle_is_safe(@workload())
@@ -524,7 +524,7 @@ fn Slot.end_of_hold(self) -> Int {
 // Says that some ticks have passed, and that the running job, if there is one, isn't done. If this
 // fails, nothing changes.
 pub fn Kernel.advance(edit self, ticks: Ticks, log: fn(Event)) fails TurnError {
-  claim if fails { self == old self and report never called }
+  claim if fails { self == old self and emit never called }
   claim if (old self).running() is some(turn) and ticks > turn.budget {
     fails :over_budget(budget) and budget == turn.budget
   } else {
@@ -541,17 +541,17 @@ pub fn Kernel.advance(edit self, ticks: Ticks, log: fn(Event)) fails TurnError {
     @overrun == if @vital_queue.is_empty() { none } else { old @overrun }
   }
 
-  claim before report(event, _) { (old self).is_fairly_blamed(event) }
+  claim before emit(event, _) { (old self).is_fairly_blamed(event) }
 
   claim if succeeds { @follows(old self, ticks, is_done: false) }
   claim if succeeds { @backlog_follows(old self, ticks, is_done: false) }
   claim if succeeds { @holds_follow(old self, ticks, is_done: false) }
-  claim before report(event, _) { (old self).is_true_report(event, ticks, is_done: false) }
-  claim before report(event, _) {
-    every report(earlier, _) returned _ { earlier != event }
+  claim before emit(event, _) { (old self).is_true_event(event, ticks, is_done: false) }
+  claim before emit(event, _) {
+    every emit(earlier, _) returned _ { earlier != event }
   }
 
-  claim @has_reported_changes(old self)
+  claim @has_emitted_changes(old self)
   claim if succeeds { (old self).has_named_long_job(ticks, is_done: false) }
 
   if @running() is some(turn) and ticks > turn.budget { fail :over_budget(turn.budget) }
@@ -564,7 +564,7 @@ pub fn Kernel.advance(edit self, ticks: Ticks, log: fn(Event)) fails TurnError {
   if turn.job.ticks_used + ticks == @slots[turn.job.task].pessimistic_cost {
     @retire(turn, ticks, is_done: false, log)
   } else if @charge(turn, ticks) is some(overrun) {
-    report(Event { at: @now, job: overrun.job, what: :overran(overrun) }, log)
+    emit(Event { at: @now, job: overrun.job, what: :overran(overrun) }, log)
   }
 }
 
@@ -572,7 +572,7 @@ pub fn Kernel.advance(edit self, ticks: Ticks, log: fn(Event)) fails TurnError {
 // them. If this fails, nothing changes.
 pub fn Kernel.finish(edit self, task: Size, number: Int, ticks: Ticks, log: fn(Event))
     fails TurnError {
-  claim if fails { self == old self and report never called }
+  claim if fails { self == old self and emit never called }
   claim if (old self).running() is some(turn)
       and turn.job.task == task
       and turn.job.number == number {
@@ -585,7 +585,7 @@ pub fn Kernel.finish(edit self, task: Size, number: Int, ticks: Ticks, log: fn(E
     fails :wrong_job
   }
 
-  claim before report(event, _) {
+  claim before emit(event, _) {
     if event.what is :finished | :caught_up {
       event.job.task == task and event.job.number == number
     }
@@ -593,17 +593,17 @@ pub fn Kernel.finish(edit self, task: Size, number: Int, ticks: Ticks, log: fn(E
 
   // Finishing a job never starts shedding, and stops it if that was the last vital job.
   claim @overrun == if @vital_queue.is_empty() { none } else { old @overrun }
-  claim before report(event, _) { (old self).is_fairly_blamed(event) }
+  claim before emit(event, _) { (old self).is_fairly_blamed(event) }
 
   claim if succeeds { @follows(old self, ticks, is_done: true) }
   claim if succeeds { @backlog_follows(old self, ticks, is_done: true) }
   claim if succeeds { @holds_follow(old self, ticks, is_done: true) }
-  claim before report(event, _) { (old self).is_true_report(event, ticks, is_done: true) }
-  claim before report(event, _) {
-    every report(earlier, _) returned _ { earlier != event }
+  claim before emit(event, _) { (old self).is_true_event(event, ticks, is_done: true) }
+  claim before emit(event, _) {
+    every emit(earlier, _) returned _ { earlier != event }
   }
 
-  claim @has_reported_changes(old self)
+  claim @has_emitted_changes(old self)
   claim if succeeds { (old self).has_named_long_job(ticks, is_done: true) }
 
   turn = @running() else fail :wrong_job
@@ -625,12 +625,12 @@ fn Kernel.spend_spare_time(edit self, ticks: Ticks, is_done: Bool, log: fn(Event
   claim @follows(old self, ticks, is_done)
   claim @backlog_follows(old self, ticks, is_done)
   claim @holds_follow(old self, ticks, is_done)
-  claim before report(event, _) { (old self).is_true_report(event, ticks, is_done) }
-  claim before report(event, _) {
-    every report(earlier, _) returned _ { earlier != event }
+  claim before emit(event, _) { (old self).is_true_event(event, ticks, is_done) }
+  claim before emit(event, _) {
+    every emit(earlier, _) returned _ { earlier != event }
   }
 
-  claim @has_reported_changes(old self)
+  claim @has_emitted_changes(old self)
 
   @now += ticks
   proof idle_is_safe(@workload())
@@ -638,7 +638,7 @@ fn Kernel.spend_spare_time(edit self, ticks: Ticks, is_done: Bool, log: fn(Event
   job = Job { ..first.job, ticks_used: first.job.ticks_used + ticks }
   if is_done or job.ticks_used == @slots[job.task].usual_cost {
     @backlog.remove(job.task)
-    report(Event { at: @now, job, what: if is_done { :caught_up } else { :cut_off } }, log)
+    emit(Event { at: @now, job, what: if is_done { :caught_up } else { :cut_off } }, log)
   } else {
     @backlog.put(Aside { job, cause: first.cause })
   }
@@ -699,12 +699,12 @@ fn Kernel.retire(edit self, turn: Turn, ticks: Ticks, is_done: Bool, log: fn(Eve
   claim @follows(old self, ticks, is_done)
   claim @backlog_follows(old self, ticks, is_done)
   claim @holds_follow(old self, ticks, is_done)
-  claim before report(event, _) { (old self).is_true_report(event, ticks, is_done) }
-  claim before report(event, _) {
-    every report(earlier, _) returned _ { earlier != event }
+  claim before emit(event, _) { (old self).is_true_event(event, ticks, is_done) }
+  claim before emit(event, _) {
+    every emit(earlier, _) returned _ { earlier != event }
   }
 
-  claim @has_reported_changes(old self)
+  claim @has_emitted_changes(old self)
   claim (old self).has_named_long_job(ticks, is_done)
 
   task = turn.job.task
@@ -713,10 +713,10 @@ fn Kernel.retire(edit self, turn: Turn, ticks: Ticks, is_done: Bool, log: fn(Eve
   job = @slots[task].job
   if @now > job.deadline { panic("a job in an accepted set missed its deadline") }
   if @slots[task].is_vital { @vital_queue.remove(task) } else { @routine_count -= 1 }
-  report(Event { at: @now, job, what: if is_done { :finished } else { :cut_off } }, log)
+  emit(Event { at: @now, job, what: if is_done { :finished } else { :cut_off } }, log)
   if is_done and @overrun is some(cause) and job.ticks_used > @slots[task].usual_cost {
     has_started_it = cause.job.task == task and cause.job.number == job.number
-    if not has_started_it { report(Event { at: @now, job, what: :also_overran }, log) }
+    if not has_started_it { emit(Event { at: @now, job, what: :also_overran }, log) }
   }
 
   if @overrun is none { @usual_queue.remove(task) }
@@ -725,15 +725,15 @@ fn Kernel.retire(edit self, turn: Turn, ticks: Ticks, is_done: Bool, log: fn(Eve
   proof jobs_are_in_time(@workload())
   if @overrun is some(cause) and @vital_queue.is_empty() {
     // This and the next such step keep the proof that no event is repeated short.
-    prove every report(event, _) returned _ { event.what is :finished | :cut_off | :also_overran }
+    prove every emit(event, _) returned _ { event.what is :finished | :cut_off | :also_overran }
     shed_suspended(edit @usual_queue, edit @backlog, @slots, @now, cause, log)
     proof empty_queue_has_no_jobs(@slots, @usual_queue)
     @routine_count = 0
     @overrun = none
     prove every at in 0..@slots.size { not @is_ready(at) }
     proof idle_is_safe(@workload())
-    prove every report(event, _) returned _ { event.what is not :resumed(_) }
-    report(Event { at: @now, job, what: :resumed(cause) }, log)
+    prove every emit(event, _) returned _ { event.what is not :resumed(_) }
+    emit(Event { at: @now, job, what: :resumed(cause) }, log)
   }
 
   if @overrun is none and @usual_queue.is_empty() {
@@ -763,7 +763,7 @@ fn shed_suspended(
   }
 
   claim has_shed_none_of(backlog)
-  claim before report(event, _) {
+  claim before emit(event, _) {
     slots.get(event.job.task) is some(slot)
       and is_routine_job(slots, old queue, event.job.task)
       and event.at == now
@@ -776,8 +776,8 @@ fn shed_suspended(
         }
   }
 
-  claim before report(event, _) {
-    every report(earlier, _) returned _ { earlier.job.task != event.job.task }
+  claim before emit(event, _) {
+    every emit(earlier, _) returned _ { earlier.job.task != event.job.task }
   }
 
   claim queue.places() == (old queue).places() and backlog.places() == slots.size
@@ -791,7 +791,7 @@ fn shed_suspended(
 
   claim every task in 0..queue.places() { queue.time_of(task) is none }
   claim every at, slot in slots {
-    if not slot.is_vital and (old queue).time_of(at) is not none { has_reported_fate(slot.job) }
+    if not slot.is_vital and (old queue).time_of(at) is not none { has_emitted_fate(slot.job) }
   }
 
   while queue.first() is some(first) {
@@ -814,11 +814,11 @@ fn shed_suspended(
 
     invariant every at, slot in slots {
       if not slot.is_vital and (old queue).time_of(at) is not none and queue.time_of(at) is none {
-        has_reported_fate(slot.job)
+        has_emitted_fate(slot.job)
       }
     }
 
-    invariant every report(event, _) returned _ { queue.time_of(event.job.task) is none }
+    invariant every emit(event, _) returned _ { queue.time_of(event.job.task) is none }
     invariant has_shed_none_of(backlog)
 
     spec fuller = queue
@@ -844,9 +844,9 @@ fn shed_or_put_aside(
 
   if is_patient and now < job.deadline {
     backlog.put(Aside { job, cause })
-    report(Event { at: now, job, what: :put_aside(cause) }, log)
+    emit(Event { at: now, job, what: :put_aside(cause) }, log)
   } else {
-    report(Event { at: now, job, what: :shed(cause) }, log)
+    emit(Event { at: now, job, what: :shed(cause) }, log)
   }
 }
 
@@ -855,25 +855,25 @@ fn shed_overdue(edit backlog: Backlog, now: Int, log: fn(Event)) {
   claim backlog.places() == (old backlog).places()
   claim every task in 0..backlog.places() {
     if (old backlog).of(task) is some(aside) and aside.job.deadline <= now {
-      backlog.of(task) is none and has_reported_fate(aside.job)
+      backlog.of(task) is none and has_emitted_fate(aside.job)
     } else {
       backlog.of(task) == (old backlog).of(task)
     }
   }
 
   // This follows from the next claim, but it's the form that the proof of `retire` needs.
-  claim before report(event, _) {
+  claim before emit(event, _) {
     event.what is :shed(_) and (old backlog).of(event.job.task)?.job == event.job
   }
 
-  claim before report(event, _) {
+  claim before emit(event, _) {
     (old backlog).of(event.job.task) is some(aside)
       and aside.job.deadline <= now
       and event == Event { at: now, job: aside.job, what: :shed(aside.cause) }
   }
 
-  claim before report(event, _) {
-    every report(earlier, _) returned _ { is_due_before(earlier.job, event.job) }
+  claim before emit(event, _) {
+    every emit(earlier, _) returned _ { is_due_before(earlier.job, event.job) }
   }
 
   while backlog.first() is some(first) and first.job.deadline <= now {
@@ -884,10 +884,10 @@ fn shed_overdue(edit backlog: Backlog, now: Int, log: fn(Event)) {
         or (backlog.of(task) is none
           and (old backlog).of(task) is some(aside)
           and aside.job.deadline <= now
-          and has_reported_fate(aside.job))
+          and has_emitted_fate(aside.job))
     }
 
-    invariant every report(event, _) returned _ {
+    invariant every emit(event, _) returned _ {
       every task in 0..backlog.places() {
         if backlog.of(task) is some(aside) { is_due_before(event.job, aside.job) }
       }
@@ -896,9 +896,9 @@ fn shed_overdue(edit backlog: Backlog, now: Int, log: fn(Event)) {
     spec fuller = backlog
     backlog.remove(first.job.task)
     proof shedding_shortens(fuller, backlog, first.job.task)
-    report(Event { at: now, job: first.job, what: :shed(first.cause) }, log)
+    emit(Event { at: now, job: first.job, what: :shed(first.cause) }, log)
   }
 }
 
 // Every event goes through here, since a claim can't name the calls of a closure.
-pub fn report(event: Event, log: fn(Event)) { log(event) }
+pub fn emit(event: Event, log: fn(Event)) { log(event) }

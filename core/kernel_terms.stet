@@ -4,7 +4,7 @@ part of kernel
 
 pub spec fn Kernel.task_count(self) -> Int { @slots.size }
 
-// Whether a task has a job that hasn't ended, or been reported as shed or put aside.
+// Whether a task has a job that hasn't ended, or been shed or put aside.
 spec fn Kernel.is_pending(self, task: Int) -> Bool {
   @slots.get(task) is some(slot)
     and (if slot.is_vital { @vital_queue.time_of(task) } else { @usual_queue.time_of(task) })
@@ -327,7 +327,7 @@ spec fn Kernel.is_fairly_blamed(self, event: Event) -> Bool {
 }
 
 // Whether an event really happens at the end of these ticks.
-spec fn Kernel.is_true_report(self, event: Event, ticks: Int, is_done: Bool) -> Bool {
+spec fn Kernel.is_true_event(self, event: Event, ticks: Int, is_done: Bool) -> Bool {
   opaque
   job = event.job
   has_run = @has_run(job, ticks)
@@ -366,8 +366,8 @@ spec fn Kernel.is_true_overrun(self, overrun: Overrun, ticks: Int) -> Bool {
 
 // Whether an event has said that a job ended or was put aside. No two of a task's jobs in a kernel
 // have the same deadline.
-spec fn has_reported_fate(job: Job) -> Bool {
-  any report(event, _) returned _ {
+spec fn has_emitted_fate(job: Job) -> Bool {
+  any emit(event, _) returned _ {
     event.job.task == job.task
       and event.job.deadline == job.deadline
       and event.what is not :overran(_) | :also_overran | :resumed(_)
@@ -375,22 +375,22 @@ spec fn has_reported_fate(job: Job) -> Bool {
 }
 
 spec fn has_shed_none_of(backlog: Backlog) -> Bool {
-  every report(event, _) returned _ {
+  every emit(event, _) returned _ {
     if event.what is :shed(_) { backlog.of(event.job.task)?.job != event.job }
   }
 }
 
 // No job has vanished, and shedding hasn't started or stopped, without an event that says so.
-spec fn Kernel.has_reported_changes(self, earlier: Kernel) -> Bool {
+spec fn Kernel.has_emitted_changes(self, earlier: Kernel) -> Bool {
   (every task in 0..@slots.size {
-    if earlier.pending(task) is some(job) { @is_pending(task) or has_reported_fate(job) }
+    if earlier.pending(task) is some(job) { @is_pending(task) or has_emitted_fate(job) }
   })
     and (every task in 0..@slots.size {
       if earlier.backlog.of(task) is some(aside) {
-        @backlog.of(task) is not none or has_reported_fate(aside.job)
+        @backlog.of(task) is not none or has_emitted_fate(aside.job)
       }
     })
-    and (@overrun == earlier.overrun or any report(event, _) returned _ {
+    and (@overrun == earlier.overrun or any emit(event, _) returned _ {
       match event.what {
         :overran(overrun) => @overrun == overrun
         :resumed(_) => @overrun is none
@@ -404,7 +404,7 @@ spec fn Kernel.has_reported_changes(self, earlier: Kernel) -> Bool {
 // for `resumed` names no job.
 spec fn Kernel.has_named_long_job(self, ticks: Int, is_done: Bool) -> Bool {
   if @would_end(ticks, is_done) and @would_run_long(ticks) and @ready_turn() is some(turn) {
-    any report(event, _) returned _ {
+    any emit(event, _) returned _ {
       is_same_job(event.job, turn.job) and event.what is not :finished | :resumed(_)
     }
   }
