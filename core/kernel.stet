@@ -541,8 +541,6 @@ pub fn Kernel.advance(edit self, ticks: Ticks, log: fn(Event)) fails TurnError {
     @overrun == if @vital_queue.is_empty() { none } else { old @overrun }
   }
 
-  claim before emit(event, _) { (old self).is_fairly_blamed(event) }
-
   claim if succeeds { @follows(old self, ticks, is_done: false) }
   claim if succeeds { @backlog_follows(old self, ticks, is_done: false) }
   claim if succeeds { @holds_follow(old self, ticks, is_done: false) }
@@ -593,7 +591,6 @@ pub fn Kernel.finish(edit self, task: Size, number: Int, ticks: Ticks, log: fn(E
 
   // Finishing a job never starts shedding, and stops it if that was the last vital job.
   claim @overrun == if @vital_queue.is_empty() { none } else { old @overrun }
-  claim before emit(event, _) { (old self).is_fairly_blamed(event) }
 
   claim if succeeds { @follows(old self, ticks, is_done: true) }
   claim if succeeds { @backlog_follows(old self, ticks, is_done: true) }

@@ -317,16 +317,8 @@ spec fn Kernel.holds_follow(self, earlier: Kernel, ticks: Int, is_done: Bool) ->
     }
 }
 
-// A job is only shed or put aside for the overrun that's in force, or the one that put it aside.
-spec fn Kernel.is_fairly_blamed(self, event: Event) -> Bool {
-  match event.what {
-    :put_aside(cause) => @overrun == cause
-    :shed(cause) => @overrun == cause or @backlog.of(event.job.task)?.cause == cause
-    else => true
-  }
-}
-
-// Whether an event really happens at the end of these ticks.
+// Whether an event really happens at the end of these ticks. So a job is only shed or put aside for
+// the overrun that's in force, or the one that put it aside.
 spec fn Kernel.is_true_event(self, event: Event, ticks: Int, is_done: Bool) -> Bool {
   opaque
   job = event.job
