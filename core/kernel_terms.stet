@@ -356,6 +356,12 @@ spec fn Kernel.is_true_overrun(self, overrun: Overrun, ticks: Int) -> Bool {
     and overrun.suspended == routine_jobs(@slots, @usual_queue)
 }
 
+// Whether the call hasn't emitted this event yet. Claimed of every event, it says that none is
+// repeated.
+spec fn is_new_event(event: Event) -> Bool {
+  every emit(earlier, _) returned _ { earlier != event }
+}
+
 // Whether an event has said that a job ended or was put aside. No two of a task's jobs in a kernel
 // have the same deadline.
 spec fn has_emitted_fate(job: Job) -> Bool {
@@ -366,6 +372,8 @@ spec fn has_emitted_fate(job: Job) -> Bool {
   }
 }
 
+// Whether no job that's still put aside has been emitted as shed. If one is shed later in the call,
+// that event is then a new one.
 spec fn has_shed_none_of(backlog: Backlog) -> Bool {
   every emit(event, _) returned _ {
     if event.what is :shed(_) { backlog.of(event.job.task)?.job != event.job }
