@@ -7,6 +7,7 @@ import ./core/event
 import ./core/fraction
 import ./core/kernel
 import ./core/plan
+import ./core/refusal
 import ./core/report
 import ./core/simulation
 import ./core/task
@@ -26,9 +27,9 @@ pub type Fraction = fraction.Fraction
 // Running an accepted set, one step at a time.
 pub type Kernel = kernel.Kernel
 pub type Turn = kernel.Turn
-pub type ReleaseError = kernel.ReleaseError
-pub type WithdrawError = kernel.WithdrawError
-pub type TurnError = kernel.TurnError
+pub type ReleaseError = refusal.ReleaseError
+pub type WithdrawError = refusal.WithdrawError
+pub type TurnError = refusal.TurnError
 pub type Job = event.Job
 pub type Event = event.Event
 pub type Happening = event.Happening

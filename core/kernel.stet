@@ -17,6 +17,7 @@ import ./backlog { Aside, Backlog }
 import ./event { Event, Job, Overrun }
 import ./plan { Plan }
 import ./queue { Queue }
+import ./refusal { ReleaseError, TurnError, WithdrawError }
 import ./regime { Regime, Share }
 import ./task { Span, Task, Ticks, max_ticks }
 import ./workload {
@@ -135,55 +136,6 @@ type Slot {
 
 // The job that should be running, and the most ticks that it may run before the kernel is told.
 pub data Turn { job: Job, budget: Int }
-
-// Why a job wasn't released.
-pub type ReleaseError =
-  // The task may release again when its period is over, at this tick.
-  | too_soon(Int)
-  // Its last job was withdrawn, and it may release again by this tick, which is before the period
-  // is over. A hold may be lifted sooner still.
-  | after_withdrawal(Int)
-  | clock_ran_out
-
-pub ReleaseError is Shown {
-  fn text(self) -> Text {
-    match self {
-      :too_soon(earliest) => "the task's period isn't over until tick {earliest}"
-      :after_withdrawal(latest) =>
-        "the task must wait after a withdrawal, until tick {latest} at the latest"
-      :clock_ran_out => "no job can be released after tick {max_ticks}"
-    }
-  }
-}
-
-// Why a job wasn't withdrawn. If several apply, it's the first.
-pub type WithdrawError = vital | suspended | no_job
-
-pub WithdrawError is Shown {
-  fn text(self) -> Text {
-    match self {
-      :vital => "a vital job can't be withdrawn"
-      :suspended => "routine work is suspended"
-      :no_job => "the task has no job to withdraw"
-    }
-  }
-}
-
-// Why some ticks weren't counted. If both apply, it's the first.
-pub type TurnError =
-  // The job that was named as done isn't the one to run, or there's none to run.
-  | wrong_job
-  // They were more than this budget, which is that of the job to run.
-  | over_budget(Int)
-
-pub TurnError is Shown {
-  fn text(self) -> Text {
-    match self {
-      :wrong_job => "that job isn't the one to run"
-      :over_budget(budget) => "the job's budget is only {budget.with_noun("tick", "ticks")}"
-    }
-  }
-}
 
 // Starts idle, at tick 0. This is the only call that allocates.
 pub fn Kernel.new(plan: Plan) -> Kernel {

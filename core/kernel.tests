@@ -210,11 +210,6 @@ test "after the switch, vital jobs go by their real deadlines" {
   expect kernel.running()?.job.task == 0 and kernel.overrun is not none
 }
 
-test "a refused release says when the task can be released" {
-  expect "{ReleaseError.too_soon(5)}" == "the task's period isn't over until tick 5"
-  expect "{ReleaseError.clock_ran_out}" == "no job can be released after tick {max_ticks}"
-}
-
 test "a refused withdrawal changes nothing and logs nothing" {
   var bench = Bench()
   bench.release([flame, trend])
@@ -227,10 +222,4 @@ test "a refused withdrawal changes nothing and logs nothing" {
   overrun = bench.state()
   expect bench.withdraw(trend) fails :suspended
   expect bench.state() == overrun and bench.lines == ["4 flame#0 suspended 1 after 4"]
-}
-
-test "a refused withdrawal says why" {
-  expect "{WithdrawError.vital}" == "a vital job can't be withdrawn"
-  expect "{WithdrawError.suspended}" == "routine work is suspended"
-  expect "{WithdrawError.no_job}" == "the task has no job to withdraw"
 }
