@@ -11,7 +11,7 @@
 // A withdrawal lets a task release again early, but can't give back the ticks that its job used. If
 // those held up another job, the task is held until its share of the processor has covered them.
 
-part kernel_terms, kernel_proofs
+part kernel_slot, kernel_shedding, kernel_terms, kernel_proofs
 
 import ./backlog { Aside, Backlog }
 import ./event { Event, Job, Overrun }
@@ -110,29 +110,6 @@ pub type Kernel {
   claim every pub method except [finish] {
     before emit(event, _) { event.what is not :finished | :caught_up }
   }
-
-// A task and its latest job to be queued. Only a suspended job outlasts its period, so a task never
-// has two that are pending. One that's put aside is kept in the backlog.
-type Slot {
-  is_vital: Bool,
-  is_patient: Bool,
-  period: Span,
-  virtual_deadline: Span,
-  usual_cost: Span,
-  pessimistic_cost: Span,
-  job: Job,
-  release_count: Int = 0,
-  // When the latest job is due, or if it was withdrawn, the tick after its release.
-  earliest_release: Int = 0,
-  // Whether another job was waiting when this routine one last ran.
-  has_held_up: Bool = false,
-  // If that withdrawal left the task held, when the hold ends, unless it's lifted sooner.
-  held_until: Int = 0,
-} where usual_cost <= pessimistic_cost and (is_vital or usual_cost == pessimistic_cost)
-  claim @virtual_deadline <= @period and (@is_vital or @virtual_deadline == @period)
-  claim not (@is_vital and @is_patient)
-  claim @job.deadline < Int.max_value() and @release_count <= @earliest_release
-  claim if @is_vital { @job.deadline <= @earliest_release }
 
 // The job that should be running, and the most ticks that it may run before the kernel is told.
 pub data Turn { job: Job, budget: Int }
@@ -676,162 +653,6 @@ fn Kernel.retire(edit self, turn: Turn, ticks: Ticks, is_done: Bool, log: fn(Eve
     proof idle_is_safe(@workload())
     prove has_shed_none_of(@backlog)
     shed_overdue(edit @backlog, @now, log)
-  }
-}
-
-// Empties the usual queue. Its vital jobs have all ended since the switch.
-fn shed_suspended(
-  edit queue: Queue,
-  edit backlog: Backlog,
-  slots: [Slot],
-  now: Int,
-  cause: Overrun,
-  log: fn(Event),
-) {
-  proved require queue.places() == slots.size
-  proved require every at, slot in slots { slot.job.task == at }
-  proved require backlog.places() == slots.size
-  proved require every slot in slots { slot.job.deadline < Int.max_value() }
-  proved require now >= 0
-  proved require every at, slot in slots {
-    if is_routine_job(slots, queue, at) { backlog.of(at)?.job != slot.job }
-  }
-
-  claim has_shed_none_of(backlog)
-  claim before emit(event, _) {
-    slots.get(event.job.task) is some(slot)
-      and is_routine_job(slots, old queue, event.job.task)
-      and event.at == now
-      and event.job == slot.job
-      and event.what
-        == if slot.is_patient and now < slot.job.deadline {
-          :put_aside(cause)
-        } else {
-          :shed(cause)
-        }
-  }
-
-  claim before emit(event, _) {
-    every emit(earlier, _) returned _ { earlier.job.task != event.job.task }
-  }
-
-  claim queue.places() == (old queue).places() and backlog.places() == slots.size
-  claim every at, slot in slots {
-    if is_routine_job(slots, old queue, at) and slot.is_patient and now < slot.job.deadline {
-      backlog.of(at) == Aside { job: slot.job, cause }
-    } else {
-      backlog.of(at) == (old backlog).of(at)
-    }
-  }
-
-  claim every task in 0..queue.places() { queue.time_of(task) is none }
-  claim every at, slot in slots {
-    if not slot.is_vital and (old queue).time_of(at) is not none { has_emitted_fate(slot.job) }
-  }
-
-  while queue.first() is some(first) {
-    decreases queued_jobs(queue)
-    invariant queue.places() == (old queue).places() and backlog.places() == slots.size
-    invariant every at, slot in slots {
-      if is_routine_job(slots, old queue, at)
-          and queue.time_of(at) is none
-          and slot.is_patient
-          and now < slot.job.deadline {
-        backlog.of(at) == Aside { job: slot.job, cause }
-      } else {
-        backlog.of(at) == (old backlog).of(at)
-      }
-    }
-
-    invariant every task in 0..queue.places() {
-      queue.time_of(task) is none or queue.time_of(task) == (old queue).time_of(task)
-    }
-
-    invariant every at, slot in slots {
-      if not slot.is_vital and (old queue).time_of(at) is not none and queue.time_of(at) is none {
-        has_emitted_fate(slot.job)
-      }
-    }
-
-    invariant every emit(event, _) returned _ { queue.time_of(event.job.task) is none }
-    invariant has_shed_none_of(backlog)
-
-    spec fuller = queue
-    queue.remove(first.task)
-    proof removal_shortens(fuller, queue, first.task)
-    slot = slots[first.task]
-    if not slot.is_vital {
-      shed_or_put_aside(edit backlog, slot.job, slot.is_patient, now, cause, log)
-    }
-  }
-}
-
-// Deals with a routine job that an overrun has kept from running.
-fn shed_or_put_aside(
-  edit backlog: Backlog,
-  job: Job,
-  is_patient: Bool,
-  now: Int,
-  cause: Overrun,
-  log: fn(Event),
-) {
-  proved require job.task < backlog.places() and now >= 0 and job.deadline < Int.max_value()
-
-  if is_patient and now < job.deadline {
-    backlog.put(Aside { job, cause })
-    emit(Event { at: now, job, what: :put_aside(cause) }, log)
-  } else {
-    emit(Event { at: now, job, what: :shed(cause) }, log)
-  }
-}
-
-// Sheds the jobs put aside whose deadlines have come. It's for when time is spare.
-fn shed_overdue(edit backlog: Backlog, now: Int, log: fn(Event)) {
-  claim backlog.places() == (old backlog).places()
-  claim every task in 0..backlog.places() {
-    if (old backlog).of(task) is some(aside) and aside.job.deadline <= now {
-      backlog.of(task) is none and has_emitted_fate(aside.job)
-    } else {
-      backlog.of(task) == (old backlog).of(task)
-    }
-  }
-
-  // This follows from the next claim, but it's the form that the proof of `retire` needs.
-  claim before emit(event, _) {
-    event.what is :shed(_) and (old backlog).of(event.job.task)?.job == event.job
-  }
-
-  claim before emit(event, _) {
-    (old backlog).of(event.job.task) is some(aside)
-      and aside.job.deadline <= now
-      and event == Event { at: now, job: aside.job, what: :shed(aside.cause) }
-  }
-
-  claim before emit(event, _) {
-    every emit(earlier, _) returned _ { is_due_before(earlier.job, event.job) }
-  }
-
-  while backlog.first() is some(first) and first.job.deadline <= now {
-    decreases aside_jobs(backlog)
-    invariant backlog.places() == (old backlog).places()
-    invariant every task in 0..backlog.places() {
-      backlog.of(task) == (old backlog).of(task)
-        or (backlog.of(task) is none
-          and (old backlog).of(task) is some(aside)
-          and aside.job.deadline <= now
-          and has_emitted_fate(aside.job))
-    }
-
-    invariant every emit(event, _) returned _ {
-      every task in 0..backlog.places() {
-        if backlog.of(task) is some(aside) { is_due_before(event.job, aside.job) }
-      }
-    }
-
-    spec fuller = backlog
-    backlog.remove(first.job.task)
-    proof shedding_shortens(fuller, backlog, first.job.task)
-    emit(Event { at: now, job: first.job, what: :shed(first.cause) }, log)
   }
 }
 
