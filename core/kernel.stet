@@ -6,12 +6,15 @@
 // as the record of what was suspended, and is emptied at the next idle moment.
 //
 // A patient job that would be shed goes to the backlog instead. Its jobs only run when neither
-// queue has one to offer, so they can't hold up another job, and the switch needn't look at them.
-//
-// A withdrawal lets a task release again early, but can't give back the ticks that its job used. If
-// those held up another job, the task is held until its share of the processor has covered them.
+// queue has one to offer, so they can't delay another job, and the switch needn't look at them.
 
-part kernel_slot, kernel_jobs, kernel_ticks, kernel_shedding, kernel_terms, kernel_proofs
+part kernel_slot
+part kernel_pacing
+part kernel_jobs
+part kernel_ticks
+part kernel_shedding
+part kernel_terms
+part kernel_proofs
 
 import ./backlog { Aside, Backlog }
 import ./event { Event, Job, Overrun }
@@ -37,7 +40,7 @@ pub type Kernel {
   backlog: Backlog,
   // How many routine jobs are in the usual queue, so that the switch needn't count them.
   routine_count: Int = 0,
-  // The last tick at which time became spare. No job is behind then, so every hold is over.
+  // The last tick at which time became spare, which `is_hold_lifted` goes by.
   spare_at: Int = 0,
   // The plan's exact loads, which only proofs read.
   regime: ProofOnly<Regime>,
@@ -67,9 +70,7 @@ pub type Kernel {
   }
   claim @routine_count == routine_jobs(@slots, @usual_queue)
   claim 0 <= @spare_at <= @now
-  claim every slot in @slots {
-    0 <= slot.held_until <= slot.job.deadline <= @now + slot.period
-  }
+  claim every slot in @slots { 0 <= slot.job.deadline <= @now + slot.period }
 
   // Routine work is never shed while the processor is idle.
   claim if @overrun is not none {
@@ -94,15 +95,15 @@ pub type Kernel {
   claim every method except [release] {
     every at, slot in old @slots {
       @slots.get(at)?.release_count == slot.release_count
-        and @slots.get(at)?.period_end() == slot.period_end()
+        and @slots.get(at)?.pacing.period_end == slot.pacing.period_end
     }
   }
 
   // Only a release or a withdrawal changes the ticks that a task has to wait for.
   claim every method except [release, withdraw] {
     every at, slot in old @slots {
-      @slots.get(at)?.earliest_release == slot.earliest_release
-        and @slots.get(at)?.held_until == slot.held_until
+      @slots.get(at)?.is_withdrawn() == slot.is_withdrawn()
+        and if slot.is_withdrawn() { @slots.get(at)?.pacing == slot.pacing }
     }
   }
 
@@ -122,10 +123,8 @@ pub fn Kernel.new(plan: Plan) -> Kernel {
   claim every at, slot in result.slots {
     slot.is_for(plan.tasks[at])
       and slot.virtual_deadline == plan.virtual_deadlines[at]
-      and slot.earliest_release == 0
       and slot.release_count == 0
-      and slot.held_until == 0
-      and not slot.has_held_up
+      and slot.pacing == Pacing { period_end: 0 }
       and not result.is_pending(at)
       and result.backlog.of(at) is none
   }

@@ -54,18 +54,15 @@ pub fn Kernel.release(edit self, task: Size, log: fn(Event)) -> ignorable Job fa
 
   // A refusal blames the period only if it names the tick at which that ends, and a withdrawal only
   // if it names an earlier one.
-  claim if fails :too_soon(earliest) { earliest == @slots[task].period_end() }
-  claim if fails :after_withdrawal(latest) { latest < @slots[task].period_end() }
+  claim if fails :too_soon(earliest) { earliest == @slots[task].pacing.period_end }
+  claim if fails :after_withdrawal(latest) { latest < @slots[task].pacing.period_end }
 
   claim if succeeds {
     result.task == task
       and result.released == @now
       and result.deadline == @now + @slots[task].period
       and result.ticks_used == 0
-      and @slots[task].period_end() == result.deadline
-      and @slots[task].earliest_release == result.deadline
-      and @slots[task].held_until == 0
-      and not @slots[task].has_held_up
+      and @slots[task].pacing == Pacing { period_end: result.deadline }
   }
 
   // A task's jobs are numbered in order, whether or not they're shed.
@@ -86,21 +83,13 @@ pub fn Kernel.release(edit self, task: Size, log: fn(Event)) -> ignorable Job fa
     }
   }
 
-  next_release = @next_release(task)
-  if @now < next_release {
-    if next_release < @slots[task].job.deadline { fail :after_withdrawal(next_release) }
-    fail :too_soon(next_release)
-  }
-
-  if @now > max_ticks { fail :clock_ran_out }
+  if @release_refusal(task) is some(refusal) { fail refusal }
 
   edit slot = @slots[task]
   deadline = @now + slot.period
   job = Job { task, number: slot.release_count, released: @now, deadline, ticks_used: 0 }
   slot.release_count += 1
-  slot.earliest_release = deadline
-  slot.has_held_up = false
-  slot.held_until = 0
+  slot.pacing = Pacing { period_end: deadline }
 
   // The task's last job is due by now, so it's too late for that one to catch up.
   if slot.is_patient and @backlog.remove(task) is some(aside) {
@@ -127,18 +116,8 @@ pub fn Kernel.release(edit self, task: Size, log: fn(Event)) -> ignorable Job fa
   job
 }
 
-// The first tick at which a task may release a job, as things stand. An overrun lifts a hold, since
-// a routine job that's released then takes no time from another.
-fn Kernel.next_release(self, task: Size) -> Int {
-  slot = @slots[task]
-  is_held = slot.earliest_release < slot.held_until
-    and @spare_at < slot.earliest_release
-    and @overrun is none
-  if is_held { slot.held_until } else { slot.earliest_release }
-}
-
 // Ends a routine task's pending job now, and returns it. The task needn't wait out the period, but
-// it's held for a part of it if the job has held up another. If this fails, nothing changes.
+// it's held for a part of it if the job has delayed another. If this fails, nothing changes.
 pub fn Kernel.withdraw(edit self, task: Size, log: fn(Event)) -> ignorable Job fails WithdrawError {
   require task < @slots.size
   claim if fails { self == old self and emit never called }
@@ -184,16 +163,17 @@ pub fn Kernel.withdraw(edit self, task: Size, log: fn(Event)) -> ignorable Job f
 
   claim before emit(event, _) { is_new_event(event) }
 
-  // The task may release from the tick after the job's release, unless the job has held up another.
+  // The task may release from the tick after the job's release, unless the job has delayed another.
   claim if succeeds {
     slot = @slots[task]
-    slot.earliest_release == result.released + 1
-      and slot.has_held_up == (old @slots)[task].has_held_up
+    slot.latest_release() == result.released
       and @spare_at == (if @is_spare() { @now } else { old @spare_at })
-      and if slot.has_held_up {
-        slot.covers(result, slot.held_until) and not slot.covers(result, slot.held_until - 1)
+      and if (old @slots)[task].has_delayed_another() {
+        slot.pacing.latest_job is :withdrawn_owing(paid_at)
+          and slot.covers(result, paid_at)
+          and not slot.covers(result, paid_at - 1)
       } else {
-        slot.held_until == 0
+        slot.pacing.latest_job is :withdrawn
       }
   }
 
@@ -210,8 +190,7 @@ pub fn Kernel.withdraw(edit self, task: Size, log: fn(Event)) -> ignorable Job f
   if not @usual_queue.has(task) { fail :no_job }
 
   job = slot.job
-  slot.earliest_release = job.released + 1
-  if slot.has_held_up { slot.held_until = slot.end_of_hold() }
+  slot.note_withdrawal()
   @usual_queue.remove(task)
   @routine_count -= 1
   proof count_changes_at(old @slots, old @usual_queue, @slots, @usual_queue, task)
@@ -225,15 +204,4 @@ pub fn Kernel.withdraw(edit self, task: Size, log: fn(Event)) -> ignorable Job f
   }
 
   job
-}
-
-// The first tick by which as much of the period has passed as the job has used of its cost. Were
-// the task to release sooner, it would take more of the processor than its set was accepted with.
-fn Slot.end_of_hold(self) -> Int {
-  proved require 0 <= @job.ticks_used < @usual_cost
-  claim @covers(@job, result) and not @covers(@job, result - 1)
-  claim result <= @job.released + @period
-
-  wait = @period.mul_div(@job.ticks_used, @usual_cost, :ceiling)
-  @job.released + (wait else panic("a job is within its cost"))
 }

@@ -142,7 +142,7 @@ fn Kernel.charge(edit self, turn: Turn, ticks: Ticks) -> Overrun? {
   edit slot = @slots[turn.job.task]
   slot.job.ticks_used += ticks
   if not slot.is_vital and ticks > 0 {
-    slot.has_held_up = @routine_count > 1 or not @vital_queue.is_empty()
+    slot.pacing.note_run(is_another_waiting: @routine_count > 1 or not @vital_queue.is_empty())
   }
 
   proof count_changes_at(old @slots, old @usual_queue, @slots, @usual_queue, turn.job.task)

@@ -10,8 +10,8 @@ import ./regime { Regime, Share, fits_after_switch, rates_are_not_negative }
 
 // How far a task has got. `deadline` is its latest job's real one, so it releases no other before
 // then, though a withdrawal brings it forward. `left` is what a ready job has left of its share's
-// cost, and `has_held_up` says whether withdrawing it would leave its task held.
-internal spec data Progress { is_ready: Bool, deadline: Int, left: Int, has_held_up: Bool }
+// cost, and `has_delayed_another` says whether withdrawing it would leave its task held.
+internal spec data Progress { is_ready: Bool, deadline: Int, left: Int, has_delayed_another: Bool }
 
 internal spec data Workload { regime: Regime, now: Int, jobs: List<Progress> }
 
@@ -83,7 +83,7 @@ spec fn Workload.demand_if_withdrawn(self, task: Int, horizon: Horizon) -> Int {
   if share.is_vital or not job.is_ready { return 0 }
   from_now = share.rate * max(horizon.due - @now, 0)
   after_hold = job.left * @regime.whole + share.rate * (horizon.due - max(@now, job.deadline))
-  if job.has_held_up { min(from_now, after_hold) } else { from_now }
+  if job.has_delayed_another { min(from_now, after_hold) } else { from_now }
 }
 
 spec fn Workload.is_counted(self, task: Int, horizon: Horizon) -> Bool {
@@ -129,7 +129,7 @@ internal proof fn idle_is_safe(load: Workload) {
 }
 
 // The job that's due first runs for some ticks, and may then end. A routine one that carries on has
-// held up any other that's ready.
+// delayed any other that's ready.
 internal proof fn running_is_safe(load: Workload, later: Workload, task: Int, ticks: Int) {
   require load.is_safe(), load.is_ready(task), 0 <= ticks <= load.jobs[task].left
   require every other in 0..load.jobs.size {
@@ -161,7 +161,7 @@ internal proof fn running_is_safe(load: Workload, later: Workload, task: Int, ti
   }
 }
 
-// A routine job is withdrawn. If it has held up another, its task releases no more until as much of
+// A routine job is withdrawn. If it has delayed another, its task releases no more until as much of
 // the period has passed as the job used of its cost.
 internal proof fn withdrawal_is_safe(load: Workload, later: Workload, task: Int) {
   require load.is_safe(), later.is_withdrawal_of(load, task)
@@ -221,8 +221,8 @@ internal spec fn Workload.is_held_for_less(self, earlier: Workload, task: Int, t
   @differs_only_at(earlier, task)
     and @is_ready(task)
     and not @regime.shares[task].is_vital
-    and not @jobs[task].has_held_up
-    and (ticks > 0 or earlier.jobs[task].has_held_up)
+    and not @jobs[task].has_delayed_another
+    and (ticks > 0 or earlier.jobs[task].has_delayed_another)
 }
 
 internal spec fn Workload.is_alone(self, task: Int) -> Bool {
@@ -236,7 +236,7 @@ internal spec fn Workload.is_withdrawal_of(self, earlier: Workload, task: Int) -
     and @regime.shares[task].period > 0
     and earlier.is_ready(task)
     and not @is_ready(task)
-    and if earlier.jobs[task].has_held_up {
+    and if earlier.jobs[task].has_delayed_another {
       (earlier.jobs[task].deadline - @jobs[task].deadline) * @regime.shares[task].cost
         <= earlier.jobs[task].left * @regime.shares[task].period
     }

@@ -81,7 +81,7 @@ proof fn withdrawal_adds_no_demand(
     spec job = load.jobs[at]
     withdrawal_adds_no_demand(load, later, task, horizon, at)
     prove load.regime.is_exact(share)
-    if at == task and job.has_held_up {
+    if at == task and job.has_delayed_another {
       prove share.rate * (job.deadline - later.jobs[at].deadline) <= job.left * load.regime.whole
     }
 
