@@ -198,9 +198,8 @@ pub fn Kernel.withdraw(edit self, task: Size, log: fn(Event)) -> ignorable Job f
   proof withdrawal_is_safe((old self).workload(), @workload(), task)
   emit(Event { at: @now, job, what: :withdrawn }, log)
   if @usual_queue.is_empty() {
-    @spare_at = @now
+    start_spare_time(edit @spare_at, edit @backlog, @now, log)
     proof idle_is_safe(@workload())
-    shed_overdue(edit @backlog, @now, log)
   }
 
   job

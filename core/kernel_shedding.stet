@@ -2,6 +2,23 @@
 
 part of kernel
 
+// Deals with the suspended jobs at the idle moment, and says that routine work resumes. `last` is
+// the vital job that has just ended.
+fn resume_routine_work(
+  edit queue: Queue,
+  edit backlog: Backlog,
+  slots: [Slot],
+  last: Job,
+  now: Int,
+  cause: Overrun,
+  log: fn(Event),
+) {
+  proved require can_shed_from(queue, backlog, slots, now)
+
+  shed_suspended(edit queue, edit backlog, slots, now, cause, log)
+  emit(Event { at: now, job: last, what: :resumed(cause) }, log)
+}
+
 // Empties the usual queue. Its vital jobs have all ended since the switch.
 fn shed_suspended(
   edit queue: Queue,
@@ -11,15 +28,7 @@ fn shed_suspended(
   cause: Overrun,
   log: fn(Event),
 ) {
-  proved require queue.places() == slots.size
-  proved require every at, slot in slots { slot.job.task == at }
-  proved require backlog.places() == slots.size
-  proved require every slot in slots { slot.job.deadline < Int.max_value() }
-  proved require now >= 0
-  proved require every at, slot in slots {
-    if is_routine_job(slots, queue, at) { backlog.of(at)?.job != slot.job }
-  }
-
+  proved require can_shed_from(queue, backlog, slots, now)
   claim has_shed_none_of(backlog)
   claim before emit(event, _) {
     slots.get(event.job.task) is some(slot)
@@ -89,6 +98,18 @@ fn shed_suspended(
   }
 }
 
+// The queue and the backlog fit the slots, and no job is in both.
+spec fn can_shed_from(queue: Queue, backlog: Backlog, slots: [Slot], now: Int) -> Bool {
+  queue.places() == slots.size
+    and backlog.places() == slots.size
+    and now >= 0
+    and every at, slot in slots {
+      slot.job.task == at
+        and slot.job.deadline < Int.max_value()
+        and if is_routine_job(slots, queue, at) { backlog.of(at)?.job != slot.job }
+    }
+}
+
 // Deals with a routine job that an overrun has kept from running.
 fn shed_or_put_aside(
   edit backlog: Backlog,
@@ -106,6 +127,13 @@ fn shed_or_put_aside(
   } else {
     emit(Event { at: now, job, what: :shed(cause) }, log)
   }
+}
+
+// Follows the end or the withdrawal of the last pending job. That lifts every hold, and the jobs
+// put aside get their turn, unless it's too late.
+fn start_spare_time(edit spare_at: Int, edit backlog: Backlog, now: Int, log: fn(Event)) {
+  spare_at = now
+  shed_overdue(edit backlog, now, log)
 }
 
 // Sheds the jobs put aside whose deadlines have come. It's for when time is spare.

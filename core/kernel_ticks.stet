@@ -159,8 +159,8 @@ fn Kernel.charge(edit self, turn: Turn, ticks: Ticks) -> Overrun? {
   overrun
 }
 
-// Ends the running job after some last ticks, and resumes routine work if it was the last vital
-// one.
+// Ends the running job after some last ticks. That may bring the idle moment, or leave time spare.
+// The kernel's claims don't hold between those steps, so each is given just the fields it needs.
 fn Kernel.retire(edit self, turn: Turn, ticks: Ticks, is_done: Bool, log: fn(Event)) {
   proved require @ready_turn() == turn and ticks <= turn.budget
   proved require is_done or turn.job.ticks_used + ticks == @slots[turn.job.task].pessimistic_cost
@@ -179,33 +179,40 @@ fn Kernel.retire(edit self, turn: Turn, ticks: Ticks, is_done: Bool, log: fn(Eve
   job = @slots[task].job
   if @now > job.deadline { panic("a job in an accepted set missed its deadline") }
   if @slots[task].is_vital { @vital_queue.remove(task) } else { @routine_count -= 1 }
-  emit(Event { at: @now, job, what: if is_done { :finished } else { :cut_off } }, log)
-  if is_done and @overrun is some(cause) and job.ticks_used > @slots[task].usual_cost {
-    has_started_it = cause.job.task == task and cause.job.number == job.number
-    if not has_started_it { emit(Event { at: @now, job, what: :also_overran }, log) }
-  }
-
   if @overrun is none { @usual_queue.remove(task) }
   proof count_changes_at(old @slots, old @usual_queue, @slots, @usual_queue, task)
   proof running_is_safe((old self).workload(), @workload(), task, ticks)
   proof jobs_are_in_time(@workload())
+  emit_end(@slots[task], @now, is_done, @overrun, log)
+
   if @overrun is some(cause) and @vital_queue.is_empty() {
-    // These steps say which events have come so far, so `is_new_event` needs no long search.
+    // This says which events have come so far, so that `is_new_event` needs no long search.
     prove every emit(event, _) returned _ { event.what is :finished | :cut_off | :also_overran }
-    shed_suspended(edit @usual_queue, edit @backlog, @slots, @now, cause, log)
-    proof empty_queue_has_no_jobs(@slots, @usual_queue)
+    resume_routine_work(edit @usual_queue, edit @backlog, @slots, job, @now, cause, log)
     @routine_count = 0
     @overrun = none
+    proof empty_queue_has_no_jobs(@slots, @usual_queue)
     prove every at in 0..@slots.size { not @is_ready(at) }
     proof idle_is_safe(@workload())
-    prove every emit(event, _) returned _ { event.what is not :resumed(_) }
-    emit(Event { at: @now, job, what: :resumed(cause) }, log)
   }
 
   if @overrun is none and @usual_queue.is_empty() {
-    @spare_at = @now
-    proof idle_is_safe(@workload())
     prove has_shed_none_of(@backlog)
-    shed_overdue(edit @backlog, @now, log)
+    start_spare_time(edit @spare_at, edit @backlog, @now, log)
+    proof idle_is_safe(@workload())
   }
+}
+
+// Says how a slot's job has ended.
+fn emit_end(slot: Slot, now: Int, is_done: Bool, overrun: Overrun?, log: fn(Event)) {
+  emit(Event { at: now, job: slot.job, what: if is_done { :finished } else { :cut_off } }, log)
+  if is_done and overrun is some(cause) and slot.has_also_overrun(cause) {
+    emit(Event { at: now, job: slot.job, what: :also_overran }, log)
+  }
+}
+
+// Whether the slot's job has taken more than its usual cost, though another started the overrun.
+fn Slot.has_also_overrun(self, cause: Overrun) -> Bool {
+  has_started_it = cause.job.task == @job.task and cause.job.number == @job.number
+  @job.ticks_used > @usual_cost and not has_started_it
 }
