@@ -8,13 +8,8 @@
 // A patient job that would be shed goes to the backlog instead. Its jobs only run when neither
 // queue has one to offer, so they can't delay another job, and the switch needn't look at them.
 
-part kernel_slot
-part kernel_pacing
-part kernel_jobs
-part kernel_ticks
-part kernel_shedding
-part kernel_terms
-part kernel_proofs
+part kernel_slot, kernel_pacing, kernel_jobs, kernel_ticks, kernel_shedding
+part kernel_terms, kernel_event_terms, kernel_proofs
 
 import ./backlog { Aside, Backlog }
 import ./event { Event, Job, Overrun }
@@ -87,8 +82,15 @@ pub type Kernel {
 
   // No call changes what a task declared.
   claim every method {
-    @slots.size == (old @slots).size
-      and every at, slot in @slots { slot.declares_same((old @slots)[at]) }
+    @slots.size == (old @slots).size and every at, slot in @slots {
+      earlier = (old @slots)[at]
+      slot.is_vital == earlier.is_vital
+        and slot.is_patient == earlier.is_patient
+        and slot.period == earlier.period
+        and slot.virtual_deadline == earlier.virtual_deadline
+        and slot.usual_cost == earlier.usual_cost
+        and slot.pessimistic_cost == earlier.pessimistic_cost
+    }
   }
 
   // Only a release changes the number of a task's next job, or the end of its period.

@@ -98,18 +98,6 @@ fn shed_suspended(
   }
 }
 
-// The queue and the backlog fit the slots, and no job is in both.
-spec fn can_shed_from(queue: Queue, backlog: Backlog, slots: [Slot], now: Int) -> Bool {
-  queue.places() == slots.size
-    and backlog.places() == slots.size
-    and now >= 0
-    and every at, slot in slots {
-      slot.job.task == at
-        and slot.job.deadline < Int.max_value()
-        and if is_routine_job(slots, queue, at) { backlog.of(at)?.job != slot.job }
-    }
-}
-
 // Deals with a routine job that an overrun has kept from running.
 fn shed_or_put_aside(
   edit backlog: Backlog,

@@ -1,8 +1,21 @@
-// The terms that the kernel's claims use.
+// The terms for claims about the kernel's state, by topic. Within a topic, those for one moment
+// come before those for what some ticks do.
 
 part of kernel
 
+// ## What the tasks declared
+
 pub spec fn Kernel.task_count(self) -> Int { @slots.size }
+
+spec fn Slot.is_for(self, task: Task) -> Bool {
+  @is_vital == task.is_vital
+    and @is_patient == task.is_patient
+    and @period == task.period
+    and @usual_cost == task.usual_cost
+    and @pessimistic_cost == task.pessimistic_cost
+}
+
+// ## Pending jobs
 
 // Whether a task has a job that hasn't ended, or been shed or put aside.
 spec fn Kernel.is_pending(self, task: Int) -> Bool {
@@ -13,31 +26,6 @@ spec fn Kernel.is_pending(self, task: Int) -> Bool {
 
 spec fn Kernel.pending(self, task: Int) -> Job? {
   if @is_pending(task) { @slots[task].job } else { none }
-}
-
-spec fn queued_jobs(queue: Queue) -> Int {
-  claim result >= 0
-
-  range_list(0, queue.places()).count(task => queue.time_of(task) is not none)
-}
-
-spec fn aside_jobs(backlog: Backlog) -> Int {
-  claim result >= 0
-
-  range_list(0, backlog.places()).count(task => backlog.of(task) is not none)
-}
-
-// How many routine jobs are in a queue.
-spec fn routine_jobs(slots: [Slot], queue: Queue) -> Int {
-  opaque
-
-  claim 0 <= result <= slots.size
-
-  range_list(0, slots.size).sum(task => Int(is_routine_job(slots, queue, task)))
-}
-
-spec fn is_routine_job(slots: [Slot], queue: Queue, task: Int) -> Bool {
-  slots.get(task) is some(slot) and not slot.is_vital and queue.time_of(task) is not none
 }
 
 // Whether a task has a pending job that isn't suspended.
@@ -52,11 +40,6 @@ spec fn Kernel.is_spare(self) -> Bool {
 
 spec fn Kernel.has_ready_besides(self, task: Int) -> Bool {
   any other in 0..@slots.size { other != task and @is_ready(other) }
-}
-
-// The order in which jobs put aside run, and are shed.
-spec fn is_due_before(job: Job, other: Job) -> Bool {
-  job.deadline < other.deadline or (job.deadline == other.deadline and job.task < other.task)
 }
 
 // When a task's job counts as due: at its virtual deadline, or after an overrun at its real one.
@@ -97,97 +80,23 @@ spec fn Kernel.is_under_way(self, task: Int) -> Bool {
     and @spare_at <= slot.job.released
 }
 
-// Only a patient task's latest job is put aside. An earlier one may still be suspended, but then
-// it's too late to put that one aside.
-spec fn Kernel.is_aside_rightly(self, task: Int) -> Bool {
-  slot = @slots.get(task) else return false
-  (if @backlog.of(task) is some(aside) {
-    slot.is_patient
-      and slot.is_latest(aside.job)
-      and if @is_pending(task) {
-        slot.job.deadline <= @now and slot.job.deadline < aside.job.deadline
-      }
-  })
-    and (if @is_pending(task) and @now < slot.job.deadline { slot.is_latest(slot.job) })
-    and (if @is_pending(task) { not slot.is_withdrawn() })
+spec fn is_routine_job(slots: [Slot], queue: Queue, task: Int) -> Bool {
+  slots.get(task) is some(slot) and not slot.is_vital and queue.time_of(task) is not none
 }
 
-// Whether a job is due when its task may next release one, and has some of its cost left.
-spec fn Slot.is_latest(self, job: Job) -> Bool {
-  job.deadline == @pacing.period_end
-    and not @is_withdrawn()
-    and 0 <= job.ticks_used < @pessimistic_cost
+// How many routine jobs are in a queue.
+spec fn routine_jobs(slots: [Slot], queue: Queue) -> Int {
+  opaque
+
+  claim 0 <= result <= slots.size
+
+  range_list(0, slots.size).sum(task => Int(is_routine_job(slots, queue, task)))
 }
 
-spec fn Slot.latest_release(self) -> Int { @pacing.period_end - @period }
+spec fn queued_jobs(queue: Queue) -> Int {
+  claim result >= 0
 
-spec fn Slot.is_withdrawn(self) -> Bool { @pacing.latest_job is :withdrawn | :withdrawn_owing(_) }
-
-spec fn Slot.has_delayed_another(self) -> Bool {
-  @pacing.latest_job is :delayed_another | :withdrawn_owing(_)
-}
-
-// The tick before which a task may not release a job. A hold only counts until time is spare or an
-// overrun starts.
-spec fn Kernel.may_release_at(self, task: Int) -> Int {
-  slot = @slots.get(task) else return 0
-  next_tick = slot.latest_release() + 1
-  is_lifted = @overrun is not none or @spare_at >= next_tick
-  match slot.pacing.latest_job {
-    :kept | :delayed_another => slot.pacing.period_end
-    :withdrawn => next_tick
-    :withdrawn_owing(paid_at) => if is_lifted { next_tick } else { max(next_tick, paid_at) }
-  }
-}
-
-// Whether as much of the period has passed by a tick as the job has used of its cost.
-spec fn Slot.covers(self, job: Job, tick: Int) -> Bool {
-  (tick - job.released) * @usual_cost >= job.ticks_used * @period
-}
-
-// The deadline of a task's last queued job, or the tick that a withdrawal brought it forward to.
-spec fn Kernel.quiet_until(self, task: Int) -> Int {
-  slot = @slots.get(task) else return 0
-  if @overrun is none { min(slot.job.deadline, @may_release_at(task)) } else { slot.job.deadline }
-}
-
-// The kernel's state, as the proof of deadlines sees it.
-spec fn Kernel.workload(self) -> Workload {
-  Workload {
-    regime: if @overrun is none { @regime } else { @regime.after_switch() },
-    now: @now,
-    jobs: range_list(0, @slots.size).map(task => Progress {
-      is_ready: @is_ready(task),
-      deadline: @quiet_until(task),
-      left: @budget(task),
-      has_delayed_another: @is_ready(task) and @slots[task].has_delayed_another(),
-    }),
-  }
-}
-
-spec fn Slot.has_share(self, share: Share) -> Bool {
-  @is_vital == share.is_vital
-    and @period == share.period
-    and @virtual_deadline == share.window
-    and @usual_cost == share.cost
-    and @pessimistic_cost == share.worst_cost
-}
-
-spec fn Slot.is_for(self, task: Task) -> Bool {
-  @is_vital == task.is_vital
-    and @is_patient == task.is_patient
-    and @period == task.period
-    and @usual_cost == task.usual_cost
-    and @pessimistic_cost == task.pessimistic_cost
-}
-
-spec fn Slot.declares_same(self, other: Slot) -> Bool {
-  @is_vital == other.is_vital
-    and @is_patient == other.is_patient
-    and @period == other.period
-    and @virtual_deadline == other.virtual_deadline
-    and @usual_cost == other.usual_cost
-    and @pessimistic_cost == other.pessimistic_cost
+  range_list(0, queue.places()).count(task => queue.time_of(task) is not none)
 }
 
 // Whether these ticks would bring a vital job to its usual cost, with some of its pessimistic cost
@@ -255,9 +164,49 @@ spec fn Kernel.follows(self, earlier: Kernel, ticks: Int, is_done: Bool) -> Bool
     }
 }
 
+// ## Jobs put aside
+
+// The order in which jobs put aside run, and are shed.
+spec fn is_due_before(job: Job, other: Job) -> Bool {
+  job.deadline < other.deadline or (job.deadline == other.deadline and job.task < other.task)
+}
+
 // Whether a task has a job put aside, which is the one that's running.
 spec fn Kernel.is_catching_up(self, task: Int) -> Bool {
   @is_spare() and @spare_turn()?.job.task == task
+}
+
+// Only a patient task's latest job is put aside. An earlier one may still be suspended, but then
+// it's too late to put that one aside.
+spec fn Kernel.is_aside_rightly(self, task: Int) -> Bool {
+  slot = @slots.get(task) else return false
+  (if @backlog.of(task) is some(aside) {
+    slot.is_patient
+      and slot.is_latest(aside.job)
+      and if @is_pending(task) {
+        slot.job.deadline <= @now and slot.job.deadline < aside.job.deadline
+      }
+  })
+    and (if @is_pending(task) and @now < slot.job.deadline { slot.is_latest(slot.job) })
+    and (if @is_pending(task) { not slot.is_withdrawn() })
+}
+
+// The queue and the backlog fit the slots, and no job is in both.
+spec fn can_shed_from(queue: Queue, backlog: Backlog, slots: [Slot], now: Int) -> Bool {
+  queue.places() == slots.size
+    and backlog.places() == slots.size
+    and now >= 0
+    and every at, slot in slots {
+      slot.job.task == at
+        and slot.job.deadline < Int.max_value()
+        and if is_routine_job(slots, queue, at) { backlog.of(at)?.job != slot.job }
+    }
+}
+
+spec fn aside_jobs(backlog: Backlog) -> Int {
+  claim result >= 0
+
+  range_list(0, backlog.places()).count(task => backlog.of(task) is not none)
 }
 
 // Whether `job` was put aside by `cause`, and has had these ticks only if it's the running one.
@@ -312,6 +261,55 @@ spec fn Kernel.backlog_follows(self, earlier: Kernel, ticks: Int, is_done: Bool)
   }
 }
 
+// ## Pacing and holds
+
+spec fn Slot.latest_release(self) -> Int { @pacing.period_end - @period }
+
+spec fn Slot.is_withdrawn(self) -> Bool { @pacing.latest_job is :withdrawn | :withdrawn_owing(_) }
+
+spec fn Slot.has_delayed_another(self) -> Bool {
+  @pacing.latest_job is :delayed_another | :withdrawn_owing(_)
+}
+
+// Whether a job is due when its task may next release one, and has some of its cost left.
+spec fn Slot.is_latest(self, job: Job) -> Bool {
+  job.deadline == @pacing.period_end
+    and not @is_withdrawn()
+    and 0 <= job.ticks_used < @pessimistic_cost
+}
+
+// The slot's job is no later than its task's latest. If that one has delayed another or been
+// withdrawn, it's routine, and is the slot's job. A task releases at most once in a tick, so its
+// count of releases can't overflow.
+spec fn Slot.is_paced_rightly(self) -> Bool {
+  Pacing { period_end, latest_job } = @pacing
+  @job.deadline <= period_end < Int.max_value()
+    and @release_count <= (if @is_withdrawn() { @job.released + 1 } else { period_end })
+    and (if latest_job is not :kept {
+      not @is_vital and period_end == @job.deadline == @job.released + @period
+    })
+    and (if latest_job is :delayed_another { @job.ticks_used > 0 })
+    and (if latest_job is :withdrawn_owing(paid_at) { @job.released < paid_at <= period_end })
+}
+
+// Whether as much of the period has passed by a tick as the job has used of its cost.
+spec fn Slot.covers(self, job: Job, tick: Int) -> Bool {
+  (tick - job.released) * @usual_cost >= job.ticks_used * @period
+}
+
+// The tick before which a task may not release a job. A hold only counts until time is spare or an
+// overrun starts.
+spec fn Kernel.may_release_at(self, task: Int) -> Int {
+  slot = @slots.get(task) else return 0
+  next_tick = slot.latest_release() + 1
+  is_lifted = @overrun is not none or @spare_at >= next_tick
+  match slot.pacing.latest_job {
+    :kept | :delayed_another => slot.pacing.period_end
+    :withdrawn => next_tick
+    :withdrawn_owing(paid_at) => if is_lifted { next_tick } else { max(next_tick, paid_at) }
+  }
+}
+
 // What some ticks do to the facts that a hold depends on.
 spec fn Kernel.holds_follow(self, earlier: Kernel, ticks: Int, is_done: Bool) -> Bool {
   opaque
@@ -327,98 +325,37 @@ spec fn Kernel.holds_follow(self, earlier: Kernel, ticks: Int, is_done: Bool) ->
     }
 }
 
-// Whether an event really happens at the end of these ticks. So a job is only shed or put aside for
-// the overrun that's in force, or the one that put it aside.
-spec fn Kernel.is_true_event(self, event: Event, ticks: Int, is_done: Bool) -> Bool {
-  opaque
-  job = event.job
-  has_run = @has_run(job, ticks)
-  is_suspended = @pending(job.task) == job and not @slots[job.task].is_vital
-  ends_aside = @would_end_aside(job.task, ticks, is_done)
-    and @backlog.of(job.task) is some(aside)
-    and @has_waited(job, aside.cause, ticks)
+// ## For the proof of deadlines
 
-  event.at == @now + ticks and match event.what {
-    :finished => has_run and is_done
-    :caught_up => ends_aside and is_done
-    :cut_off => not is_done and (ends_aside or (has_run and @would_end(ticks, is_done)))
-    :overran(overrun) => not is_done and overrun.job == job and @is_true_overrun(overrun, ticks)
-    :also_overran => has_run and is_done and @would_run_long(ticks)
-    :shed(cause) => if is_suspended {
-      @overrun == cause
-        and @would_resume(ticks, is_done)
-        and not @would_put_aside(job.task, ticks, is_done)
-    } else {
-      @has_waited(job, cause, ticks) and @would_shed_aside(job.task, ticks, is_done)
-    }
-    :put_aside(cause) =>
-      is_suspended and @overrun == cause and @would_put_aside(job.task, ticks, is_done)
-    :resumed(cause) => has_run and @overrun == cause and @would_resume(ticks, is_done)
-    :withdrawn => false
+spec fn Slot.has_share(self, share: Share) -> Bool {
+  @is_vital == share.is_vital
+    and @period == share.period
+    and @virtual_deadline == share.window
+    and @usual_cost == share.cost
+    and @pessimistic_cost == share.worst_cost
+}
+
+// The deadline of a task's last queued job, or the tick that a withdrawal brought it forward to.
+spec fn Kernel.quiet_until(self, task: Int) -> Int {
+  slot = @slots.get(task) else return 0
+  if @overrun is none { min(slot.job.deadline, @may_release_at(task)) } else { slot.job.deadline }
+}
+
+// The kernel's state, as the proof of deadlines sees it.
+spec fn Kernel.workload(self) -> Workload {
+  Workload {
+    regime: if @overrun is none { @regime } else { @regime.after_switch() },
+    now: @now,
+    jobs: range_list(0, @slots.size).map(task => Progress {
+      is_ready: @is_ready(task),
+      deadline: @quiet_until(task),
+      left: @budget(task),
+      has_delayed_another: @is_ready(task) and @slots[task].has_delayed_another(),
+    }),
   }
 }
 
-spec fn Kernel.is_true_overrun(self, overrun: Overrun, ticks: Int) -> Bool {
-  @overrun is none
-    and @would_overrun(ticks)
-    and overrun.at == @now + ticks
-    and @has_run(overrun.job, ticks)
-    and overrun.suspended == routine_jobs(@slots, @usual_queue)
-}
-
-// Whether the call hasn't emitted this event yet. Claimed of every event, it says that none is
-// repeated.
-spec fn is_new_event(event: Event) -> Bool {
-  every emit(earlier, _) returned _ { earlier != event }
-}
-
-// Whether an event has said that a job ended or was put aside. No two of a task's jobs in a kernel
-// have the same deadline.
-spec fn has_emitted_fate(job: Job) -> Bool {
-  any emit(event, _) returned _ {
-    event.job.task == job.task
-      and event.job.deadline == job.deadline
-      and event.what is not :overran(_) | :also_overran | :resumed(_)
-  }
-}
-
-// Whether no job that's still put aside has been emitted as shed. If one is shed later in the call,
-// that event is then a new one.
-spec fn has_shed_none_of(backlog: Backlog) -> Bool {
-  every emit(event, _) returned _ {
-    if event.what is :shed(_) { backlog.of(event.job.task)?.job != event.job }
-  }
-}
-
-// No job has vanished, and shedding hasn't started or stopped, without an event that says so.
-spec fn Kernel.has_emitted_changes(self, earlier: Kernel) -> Bool {
-  (every task in 0..@slots.size {
-    if earlier.pending(task) is some(job) { @is_pending(task) or has_emitted_fate(job) }
-  })
-    and (every task in 0..@slots.size {
-      if earlier.backlog.of(task) is some(aside) {
-        @backlog.of(task) is not none or has_emitted_fate(aside.job)
-      }
-    })
-    and (@overrun == earlier.overrun or any emit(event, _) returned _ {
-      match event.what {
-        :overran(overrun) => @overrun == overrun
-        :resumed(_) => @overrun is none
-        else => false
-      }
-    })
-}
-
-// If these ticks end a vital job that has taken more than its usual cost, a report's log names it.
-// The job that started the overrun was named then. A report doesn't keep `finished`, and the line
-// for `resumed` names no job.
-spec fn Kernel.has_named_long_job(self, ticks: Int, is_done: Bool) -> Bool {
-  if @would_end(ticks, is_done) and @would_run_long(ticks) and @ready_turn() is some(turn) {
-    any emit(event, _) returned _ {
-      is_same_job(event.job, turn.job) and event.what is not :finished | :resumed(_)
-    }
-  }
-}
+// ## For the proof that patience costs other jobs nothing
 
 // Whether `plain` has no patient task, and differs only in that and in having no jobs put aside.
 pub spec fn Kernel.is_like(self, plain: Kernel) -> Bool {
