@@ -26,7 +26,7 @@ pub fn with_b_running_long() -> Bench {
 test "a second job that runs long is named when it finishes" {
   var bench = with_b_running_long()
   bench.finish(b, 0, ticks: 7)
-  expect bench.lines() == [
+  expect bench.log_lines() == [
     "tick 1: a #0 overran its usual 1 tick, so routine work is suspended, with 0 jobs waiting",
     "tick 5: c #0 was shed on release, because a #0 overran at tick 1",
     "tick 12: b #0 also overran its usual 1 tick, and took 10 ticks",
@@ -39,7 +39,7 @@ test "a second job that runs long is named when it finishes" {
 test "one that's cut off is named just by that" {
   var bench = with_b_running_long()
   bench.advance(7)
-  expect bench.lines()[2..] == [
+  expect bench.log_lines()[2..] == [
     "tick 12: b #0 was cut off: it wasn't done in 10 ticks, the most that its task declared",
     "tick 12: no vital job is left, so routine work resumes after 11 ticks",
   ]
@@ -54,7 +54,8 @@ test "a later job of the task that started the overrun is named too" {
   bench.advance(7)
   bench.release(a)
   bench.finish(a, 1, ticks: 3)
-  expect bench.lines()[1..] == ["tick 13: a #1 also overran its usual 2 ticks, and took 3 ticks"]
+  expect bench.log_lines()[1..]
+    == ["tick 13: a #1 also overran its usual 2 ticks, and took 3 ticks"]
 }
 
 fn simulated_lines(cost_of_b: Ticks) -> List<Text> {

@@ -1,46 +1,75 @@
 // For tests that drive a kernel by hand.
 
-import kiln { Job, Kernel, Plan, Report, Task, Ticks }
+import kiln { Event, Job, Kernel, Plan, Report, Task, Ticks }
 
-pub const flame = 0
-pub const count = 1
-pub const gas = 2
-
-// A kernel, and a report of all its events.
-pub data Bench { plan: Plan, kernel: Kernel, report: Report }
+// A kernel, all of its events, and a report of them.
+pub data Bench {
+  plan: Plan,
+  kernel: Kernel,
+  report: Report,
+  events: List<Event> = [],
+  // How many of the events came before the last call.
+  earlier_count: Size = 0,
+}
 
 pub fn Bench.new(set: [Task]) -> Bench {
   plan = Plan(set)
   Bench { plan, kernel: Kernel(plan), report: Report(plan) }
 }
 
-pub fn usual_bench() -> Bench {
-  Bench([Task.vital("flame", 20, 4, 10), Task.routine("count", 25, 5), Task.routine("gas", 50, 8)])
-}
+// ## The kernel's calls
 
 pub fn Bench.release(edit self, task: Size) -> ignorable Job {
-  @kernel.release(task, event => @report.record(event))
+  @earlier_count = @events.size
+  @kernel.release(task, event => keep(event, edit @events, edit @report))
 }
 
 pub fn Bench.withdraw(edit self, task: Size) -> ignorable Job {
-  @kernel.withdraw(task, event => @report.record(event))
+  @earlier_count = @events.size
+  @kernel.withdraw(task, event => keep(event, edit @events, edit @report))
 }
 
 pub fn Bench.advance(edit self, ticks: Ticks) {
-  @kernel.advance(ticks, event => @report.record(event))
+  @earlier_count = @events.size
+  @kernel.advance(ticks, event => keep(event, edit @events, edit @report))
 }
 
 pub fn Bench.finish(edit self, task: Size, number: Int, ticks: Ticks) {
-  @kernel.finish(task, number, ticks, event => @report.record(event))
+  @earlier_count = @events.size
+  @kernel.finish(task, number, ticks, event => keep(event, edit @events, edit @report))
 }
+
+fn keep(event: Event, edit events: List<Event>, edit report: Report) {
+  events.push(event)
+  report.record(event)
+}
+
+// ## What they did
 
 pub fn Bench.is_to_run(self, task: Int, number: Int, budget: Int) -> Bool {
   @kernel.running() is some(turn)
     and (turn.job.task, turn.job.number, turn.budget) == (task, number, budget)
 }
 
-pub fn Bench.lines(self) -> List<Text> { @report.log.map(event => event.explain(@plan)) }
+// The report's log, which leaves out `finished`.
+pub fn Bench.log_lines(self) -> List<Text> { @explain(@report.log) }
 
-pub fn Bench.take_lines(edit self) -> List<Text> {
-  @report.take_log().map(event => event.explain(@plan))
+pub fn Bench.take_log_lines(edit self) -> List<Text> {
+  taken = @report.take_log()
+  @explain(taken)
+}
+
+// Every event of the last call, even if that was refused.
+pub fn Bench.last_call_lines(self) -> List<Text> { @explain(@events[@earlier_count..]) }
+
+fn Bench.explain(self, events: [Event]) -> List<Text> { events.map(event => event.explain(@plan)) }
+
+// ## Setups that several topics use
+
+pub const flame = 0
+pub const count = 1
+pub const gas = 2
+
+pub fn usual_bench() -> Bench {
+  Bench([Task.vital("flame", 20, 4, 10), Task.routine("count", 25, 5), Task.routine("gas", 50, 8)])
 }

@@ -24,7 +24,7 @@ test "after a late release, one that's on time is refused, and nothing is logged
   var bench = after_a_late_release(period: 20)
   expect bench.release(flame) fails error
     and "{error}" == "the task's period isn't over until tick 41"
-  expect bench.lines() == []
+  expect bench.log_lines() == []
 }
 
 test "it's let in if the period is the timer's shortest gap" {
@@ -49,5 +49,5 @@ test "a late withdrawal ends the task's next job" {
   job = bench.withdraw(count)
   expect job.task == count and job.number == 1
   expect bench.report.tallies[count].finished == 1 and bench.report.tallies[count].withdrawn == 1
-  expect bench.lines() == ["tick 25: count #1 was withdrawn after 0 ticks of work"]
+  expect bench.log_lines() == ["tick 25: count #1 was withdrawn after 0 ticks of work"]
 }

@@ -47,7 +47,7 @@ test "a job put aside catches up only if it's named, and time is spare" {
   bench.finish(flame, 0, ticks: 1)
   expect bench.finish(flame, 0, ticks: 1) fails :wrong_job
   bench.finish(count, 0, ticks: 1)
-  expect bench.lines().last() == "tick 6: count #0 caught up, with 23 ticks to spare"
+  expect bench.log_lines().last() == "tick 6: count #0 caught up, with 23 ticks to spare"
 }
 
 test "a job that can't exist isn't the one to run either" {
@@ -67,7 +67,7 @@ test "a timer that's one tick late is refused, and the job carries on" {
   bench.advance(4)
   expect bench.advance(7) fails later and "{later}" == "the job's budget is only 6 ticks"
   bench.finish(flame, 0, ticks: 1)
-  expect bench.lines() == [
+  expect bench.log_lines() == [
     "tick 4: flame #0 overran its usual 4 ticks, so routine work is suspended, with 0 jobs waiting",
     "tick 5: no vital job is left, so routine work resumes after 1 tick",
   ]
@@ -97,12 +97,12 @@ test "a job overruns if its last tick is reported by advance, but not if it's by
   for task in [flame, count, gas] { bench.release(task) }
   var in_one_call = copy bench
   in_one_call.finish(flame, 0, ticks: 4)
-  expect in_one_call.lines() == []
+  expect in_one_call.log_lines() == []
 
   bench.advance(4)
   bench.finish(flame, 0, ticks: 0)
   expect bench.report.tallies[flame].finished == 1
-  expect bench.lines() == [
+  expect bench.log_lines() == [
     "tick 4: flame #0 overran its usual 4 ticks, so routine work is suspended, with 2 jobs waiting",
     "tick 4: count #0 was shed after 0 ticks of work, because flame #0 overran at tick 4",
     "tick 4: gas #0 was shed after 0 ticks of work, because flame #0 overran at tick 4",

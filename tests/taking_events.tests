@@ -7,7 +7,7 @@ import ./sets
 
 test "taking the events empties the log, and leaves the tallies" {
   var bench = with_b_running_long(), untouched = with_b_running_long()
-  expect bench.take_lines() == [
+  expect bench.take_log_lines() == [
     "tick 1: a #0 overran its usual 1 tick, so routine work is suspended, with 0 jobs waiting",
     "tick 5: c #0 was shed on release, because a #0 overran at tick 1",
   ]
@@ -15,12 +15,12 @@ test "taking the events empties the log, and leaves the tallies" {
   expect bench.report.log.is_empty()
   expect bench.report.tallies[a].finished == 1 and bench.report.tallies[c].shed == 1
   bench.finish(b, 0, ticks: 7)
-  expect bench.take_lines() == [
+  expect bench.take_log_lines() == [
     "tick 12: b #0 also overran its usual 1 tick, and took 10 ticks",
     "tick 12: no vital job is left, so routine work resumes after 11 ticks",
   ]
 
-  expect bench.take_lines() == []
+  expect bench.take_log_lines() == []
   untouched.finish(b, 0, ticks: 7)
   expect bench.report.tallies == untouched.report.tallies
 }

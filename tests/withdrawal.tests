@@ -22,7 +22,7 @@ test "a task whose waiting job is withdrawn may release again, and a period coun
   bench.finish(flame, 0, ticks: 1)
   expect bench.is_to_run(count, number: 1, budget: 5)
   bench.finish(count, 1, ticks: 5)
-  expect bench.lines() == ["tick 2: count #0 was withdrawn after 0 ticks of work"]
+  expect bench.log_lines() == ["tick 2: count #0 was withdrawn after 0 ticks of work"]
   expect bench.report.tallies[count] == Tally { finished: 1, withdrawn: 1, slowest_response: 6 }
 }
 
@@ -43,7 +43,7 @@ test "a running job that's withdrawn gives way to the next" {
   bench.release(gas)
   bench.advance(2)
   expect bench.withdraw(count) == count_job(0, released: 0, deadline: 25, ticks_used: 2)
-  expect bench.lines() == ["tick 2: count #0 was withdrawn after 2 ticks of work"]
+  expect bench.log_lines() == ["tick 2: count #0 was withdrawn after 2 ticks of work"]
   expect bench.is_to_run(gas, number: 0, budget: 8)
   bench.finish(gas, 0, ticks: 8)
   expect bench.kernel.running() is none
@@ -62,7 +62,7 @@ test "a withdrawal is refused for the first reason that applies" {
   expect bench.withdraw(count) fails :suspended
   expect bench.withdraw(gas) fails :suspended
   bench.finish(flame, 0, ticks: 2)
-  expect bench.lines() == [
+  expect bench.log_lines() == [
     "tick 4: flame #0 overran its usual 4 ticks, so routine work is suspended, with 1 job waiting",
     "tick 6: count #0 was shed after 0 ticks of work, because flame #0 overran at tick 4",
     "tick 6: no vital job is left, so routine work resumes after 2 ticks",
@@ -77,7 +77,7 @@ test "a later overrun doesn't count a withdrawn job as waiting" {
   bench.advance(3)
   bench.release(count)
   bench.finish(flame, 0, ticks: 2)
-  expect bench.lines() == [
+  expect bench.log_lines() == [
     "tick 1: count #0 was withdrawn after 0 ticks of work",
     "tick 4: flame #0 overran its usual 4 ticks, so routine work is suspended, with 1 job waiting",
     "tick 4: count #1 was shed on release, because flame #0 overran at tick 4",
@@ -102,9 +102,8 @@ test "a job put aside can't be withdrawn, and is shed if a withdrawal leaves tim
   bench.advance(1)
   bench.release(count)
   bench.advance(2)
-  earlier = bench.lines().size
   bench.withdraw(count)
-  expect bench.lines()[earlier..] == [
+  expect bench.last_call_lines() == [
     "tick 10: count #0 was withdrawn after 2 ticks of work",
     "tick 10: gas #0 was shed after 1 tick of work, because flame #0 overran at tick 1",
   ]
@@ -176,7 +175,7 @@ test "a hold is over once an overrun starts" {
   bench.release(flame)
   bench.advance(4)
   bench.release(count)
-  expect bench.lines().last()
+  expect bench.log_lines().last()
     == "tick 8: count #1 was shed on release, because flame #0 overran at tick 8"
 }
 
