@@ -1,61 +1,23 @@
-import ./task { Task }
+import /tests/bench { Bench }
 
 const flame = 0
 const tally = 1
 const trend = 2
 
-// A kernel, and a line for each event that it has reported.
-type Bench { kernel: Kernel, lines: List<Text> = [] }
-
 // x is 1/2, so a job of flame counts as due after 10 ticks.
-fn Bench.new() -> Bench {
-  plan = Plan([
+fn with_released(tasks: [Size]) -> Bench {
+  var bench = Bench([
     Task.vital("flame", period: 20, usual: 4, pessimistic: 14),
     Task.routine("tally", period: 5, cost: 2),
     Task.routine("trend", period: 15, cost: 3),
   ])
 
-  Bench { kernel: Kernel(plan) }
+  for task in tasks { bench.release(task) }
+  bench
 }
 
-fn line(event: Event) -> Text {
-  name = ["flame", "tally", "trend"][event.job.task]
-  what = match event.what {
-    :finished => "finished"
-    :caught_up => "caught up"
-    :cut_off => "cut off"
-    :withdrawn => "withdrawn"
-    :overran(overrun) => "suspended {overrun.suspended}"
-    :also_overran => "also overran"
-    :shed(cause) => "shed for {cause.at}"
-    :put_aside(cause) => "put aside for {cause.at}"
-    :resumed(cause) => "ended {cause.at}"
-  }
-
-  "{event.at} {name}#{event.job.number} {what} after {event.job.ticks_used}"
-}
-
-fn Bench.release(edit self, tasks: [Size]) {
-  for task in tasks { @kernel.release(task, event => @lines.push(line(event))) }
-}
-
-fn Bench.withdraw(edit self, task: Size) {
-  @kernel.withdraw(task, event => @lines.push(line(event)))
-}
-
-fn Bench.advance(edit self, ticks: Ticks) {
-  @kernel.advance(ticks, event => @lines.push(line(event)))
-}
-
-fn Bench.finish(edit self, ticks: Ticks) {
-  job = @kernel.running()?.job else panic("there's a job to finish")
-  @kernel.finish(job.task, job.number, ticks, event => @lines.push(line(event)))
-}
-
-fn Bench.running(self) -> Int? { @kernel.running()?.job.task }
-
-// Every field of the kernel but the one for proofs, which can't be compared.
-fn Bench.state(self) -> (Int, Overrun?, List<Slot>, Queue, Queue, Backlog, Int, Int) {
+// Every field but the one for proofs, which can't be compared.
+fn Kernel.state(self) -> (Int, Overrun?, List<Slot>, Queue, Queue, Backlog, Int, Int) {
   Kernel {
     now,
     overrun,
@@ -66,28 +28,26 @@ fn Bench.state(self) -> (Int, Overrun?, List<Slot>, Queue, Queue, Backlog, Int, 
     routine_count,
     spare_at,
     regime: _,
-  } = @kernel
+  } = self
 
   (now, overrun, slots, usual_queue, vital_queue, backlog, routine_count, spare_at)
 }
 
 test "a vital job goes ahead of a routine one that's really due sooner" {
-  var bench = Bench()
-  bench.release([trend, flame])
-  expect bench.running() == flame
-  bench.finish(4)
-  expect bench.running() == trend
-  bench.finish(3)
-  expect bench.running() is none
+  var bench = with_released([trend, flame])
+  expect bench.is_to_run(flame, number: 0, budget: 4)
+  bench.finish(flame, 0, ticks: 4)
+  expect bench.is_to_run(trend, number: 0, budget: 3)
+  bench.finish(trend, 0, ticks: 3)
+  expect bench.kernel.running() is none
 }
 
 test "a job that's due sooner preempts, and the other keeps what's left of its budget" {
-  var bench = Bench()
-  bench.release([trend])
+  var bench = with_released([trend])
   bench.advance(1)
-  bench.release([tally])
-  expect bench.running() == tally
-  bench.finish(2)
+  bench.release(tally)
+  expect bench.is_to_run(tally, number: 0, budget: 2)
+  bench.finish(tally, 0, ticks: 2)
   job = Job { task: trend, number: 0, released: 0, deadline: 15, ticks_used: 1 }
   expect bench.kernel.running() == Turn { job, budget: 2 }
 }
@@ -101,33 +61,38 @@ test "a tie goes to the task that was listed first, whichever was released first
 }
 
 test "a routine job that passes its cost is cut off, and nothing else suffers" {
-  var bench = Bench()
-  bench.release([tally, trend])
+  var bench = with_released([tally, trend])
   bench.advance(2)
-  bench.finish(3)
-  expect bench.lines == ["2 tally#0 cut off after 2", "5 trend#0 finished after 3"]
+  bench.finish(trend, 0, ticks: 3)
+  expect bench.all_lines() == [
+    "tick 2: tally #0 was cut off: it wasn't done in 2 ticks, the most that its task declared",
+    "tick 5: trend #0 finished in 3 ticks, with 10 to spare",
+  ]
 }
 
 test "a job can't be released within a period of the last, but may come later" {
-  var bench = Bench()
-  bench.release([tally])
-  bench.finish(1)
+  var bench = with_released([tally])
+  bench.finish(tally, 0, ticks: 1)
   bench.advance(3)
-  before = bench.state()
-  expect bench.release([tally]) fails :too_soon(5)
-  expect bench.state() == before
+  before = bench.kernel.state()
+  expect bench.release(tally) fails :too_soon(5)
+  expect bench.kernel.state() == before
   bench.advance(3)
-  bench.release([tally])
+  bench.release(tally)
   expect bench.kernel.running()?.job.deadline == 12
 }
 
 test "a job that's shed on release still starts a period, and a refusal logs nothing" {
-  var bench = Bench()
-  bench.release([flame])
+  var bench = with_released([flame])
   bench.advance(4)
-  bench.release([tally])
-  expect bench.release([tally]) fails :too_soon(9)
-  expect bench.lines == ["4 flame#0 suspended 0 after 4", "4 tally#0 shed for 4 after 0"]
+  bench.release(tally)
+  expect bench.release(tally) fails :too_soon(9)
+  expect bench.all_lines() == [
+    "tick 4: flame #0 overran its usual 4 ticks, so routine work is suspended, with 0 jobs waiting",
+    "tick 4: tally #0 was shed on release, because flame #0 overran at tick 4",
+  ]
+
+  expect bench.events[1].job.ticks_used == 0
 }
 
 test "the longest job can be released at the last tick, and no job after that" {
@@ -140,54 +105,61 @@ test "the longest job can be released at the last tick, and no job after that" {
 }
 
 test "a vital job that takes exactly its usual cost sheds nothing" {
-  var bench = Bench()
-  bench.release([flame, trend])
-  bench.finish(4)
-  expect bench.kernel.overrun is none and bench.running() == trend
+  var bench = with_released([flame, trend])
+  bench.finish(flame, 0, ticks: 4)
+  expect bench.kernel.overrun is none and bench.is_to_run(trend, number: 0, budget: 3)
 }
 
 test "an overrun sheds routine work until the next idle moment" {
-  var bench = Bench()
-  bench.release([trend])
+  var bench = with_released([trend])
   bench.advance(1)
-  bench.release([flame])
+  bench.release(flame)
   bench.advance(4)
-  bench.release([tally])
-  expect bench.kernel.running() is some(turn) and turn.job.task == flame and turn.budget == 10
-  bench.finish(5)
-  expect bench.running() is none
-  bench.release([tally])
-  bench.finish(2)
-  expect bench.lines == [
-    "5 flame#0 suspended 1 after 4",
-    "5 tally#0 shed for 5 after 0",
-    "10 flame#0 finished after 9",
-    "10 trend#0 shed for 5 after 1",
-    "10 flame#0 ended 5 after 9",
-    "12 tally#1 finished after 2",
+  bench.release(tally)
+  expect bench.is_to_run(flame, number: 0, budget: 10)
+  bench.finish(flame, 0, ticks: 5)
+  expect bench.kernel.running() is none
+  bench.release(tally)
+  bench.finish(tally, 1, ticks: 2)
+  expect bench.all_lines() == [
+    "tick 5: flame #0 overran its usual 4 ticks, so routine work is suspended, with 1 job waiting",
+    "tick 5: tally #0 was shed on release, because flame #0 overran at tick 5",
+    "tick 10: flame #0 finished in 9 ticks, with 11 to spare",
+    "tick 10: trend #0 was shed after 1 tick of work, because flame #0 overran at tick 5",
+    "tick 10: no vital job is left, so routine work resumes after 5 ticks",
+    "tick 12: tally #1 finished in 2 ticks, with 3 to spare",
   ]
+
+  // The lines leave these out.
+  expect bench.events[1].job.ticks_used == 0 and bench.events[4].job == bench.events[2].job
 }
 
 test "a suspended job is reported even if its task has released another since" {
-  var bench = Bench()
-  bench.release([trend])
+  var bench = with_released([trend])
   bench.advance(2)
-  bench.release([flame])
+  bench.release(flame)
   bench.advance(4)
   bench.advance(9)
-  bench.release([trend])
-  bench.finish(1)
-  expect bench.lines.filter(text => text.contains("trend"))
-    == ["15 trend#1 shed for 6 after 0", "16 trend#0 shed for 6 after 2"]
+  bench.release(trend)
+  bench.finish(flame, 0, ticks: 1)
+  expect bench.all_lines().filter(text => text.contains("trend")) == [
+    "tick 15: trend #1 was shed on release, because flame #0 overran at tick 6",
+    "tick 16: trend #0 was shed after 2 ticks of work, because flame #0 overran at tick 6",
+  ]
+
+  expect bench.events[1].job.ticks_used == 0
 }
 
 test "a vital job is cut off at its pessimistic cost, and routine work resumes" {
-  var bench = Bench()
-  bench.release([flame])
+  var bench = with_released([flame])
   bench.advance(4)
   bench.advance(10)
-  expect bench.lines[1..] == ["14 flame#0 cut off after 14", "14 flame#0 ended 4 after 14"]
-  expect bench.kernel.overrun is none
+  expect bench.all_lines()[1..] == [
+    "tick 14: flame #0 was cut off: it wasn't done in 14 ticks, the most that its task declared",
+    "tick 14: no vital job is left, so routine work resumes after 10 ticks",
+  ]
+
+  expect bench.events[2].job == bench.events[1].job and bench.kernel.overrun is none
 }
 
 test "a vital job whose two costs are equal is cut off without shedding anything" {
@@ -211,15 +183,17 @@ test "after the switch, vital jobs go by their real deadlines" {
 }
 
 test "a refused withdrawal changes nothing and logs nothing" {
-  var bench = Bench()
-  bench.release([flame, trend])
-  before = bench.state()
+  var bench = with_released([flame, trend])
+  before = bench.kernel.state()
   expect bench.withdraw(flame) fails :vital
   expect bench.withdraw(tally) fails :no_job
-  expect bench.state() == before and bench.lines == []
+  expect bench.kernel.state() == before and bench.events == []
 
   bench.advance(4)
-  overrun = bench.state()
+  overrun = bench.kernel.state()
   expect bench.withdraw(trend) fails :suspended
-  expect bench.state() == overrun and bench.lines == ["4 flame#0 suspended 1 after 4"]
+  expect bench.kernel.state() == overrun
+  expect bench.all_lines() == [
+    "tick 4: flame #0 overran its usual 4 ticks, so routine work is suspended, with 1 job waiting",
+  ]
 }

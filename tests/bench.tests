@@ -59,6 +59,8 @@ pub fn Bench.take_log_lines(edit self) -> List<Text> {
   @explain(taken)
 }
 
+pub fn Bench.all_lines(self) -> List<Text> { @explain(@events) }
+
 // Every event of the last call, even if that was refused.
 pub fn Bench.last_call_lines(self) -> List<Text> { @explain(@events[@earlier_count..]) }
 
