@@ -1,27 +1,7 @@
 // Vital jobs that pass their usual costs while another's overrun is in force.
 
 import kiln { Plan, Task, Ticks }
-import ./bench { Bench }
-
-pub const a = 0
-pub const b = 1
-pub const c = 2
-
-fn three_tasks() -> List<Task> {
-  [Task.vital("a", 20, 1, 3), Task.vital("b", 20, 1, 10), Task.routine("c", 10, 1)]
-}
-
-// At tick 5, a #0 has overrun and finished, b #0 has had 3 ticks, and c #0 has been shed.
-pub fn with_b_running_long() -> Bench {
-  var bench = Bench(three_tasks())
-  bench.release(a)
-  bench.release(b)
-  bench.advance(1)
-  bench.finish(a, 0, ticks: 1)
-  bench.advance(3)
-  bench.release(c)
-  bench
-}
+import ./bench { Bench, a, abc_tasks, b, with_b_running_long }
 
 test "a second job that runs long is named when it finishes" {
   var bench = with_b_running_long()
@@ -59,7 +39,7 @@ test "a later job of the task that started the overrun is named too" {
 }
 
 fn simulated_lines(cost_of_b: Ticks) -> List<Text> {
-  plan = Plan(three_tasks())
+  plan = Plan(abc_tasks())
   report = kiln.simulate(plan, until: 10, job => [2, cost_of_b, 1][job.task])
   report.log.map(event => event.explain(plan))
 }

@@ -75,3 +75,23 @@ pub const gas = 2
 pub fn usual_bench() -> Bench {
   Bench([Task.vital("flame", 20, 4, 10), Task.routine("count", 25, 5), Task.routine("gas", 50, 8)])
 }
+
+pub const a = 0
+pub const b = 1
+pub const c = 2
+
+pub fn abc_tasks() -> List<Task> {
+  [Task.vital("a", 20, 1, 3), Task.vital("b", 20, 1, 10), Task.routine("c", 10, 1)]
+}
+
+// At tick 5, a #0 has overrun and finished, b #0 has had 3 ticks, and c #0 has been shed.
+pub fn with_b_running_long() -> Bench {
+  var bench = Bench(abc_tasks())
+  bench.release(a)
+  bench.release(b)
+  bench.advance(1)
+  bench.finish(a, 0, ticks: 1)
+  bench.advance(3)
+  bench.release(c)
+  bench
+}

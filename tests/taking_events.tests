@@ -2,7 +2,7 @@
 
 import kiln { Event, Plan, Report }
 import random
-import ./also_overran { a, b, c, with_b_running_long }
+import ./bench { a, b, c, with_b_running_long }
 import ./sets
 
 test "taking the events empties the log, and leaves the tallies" {
