@@ -1,4 +1,4 @@
-import kiln { Event, Kernel, Plan, Task }
+import kiln { Event, Kernel, Plan }
 import random { Rng }
 import ./model { Model }
 import ./sets
@@ -89,16 +89,9 @@ test "the kernel agrees with the model, when jobs come and go at any time" (seed
 test "a simulation agrees with the model, and accounts for every job" (seed: u64, until: u8) {
   var rng = random.new(seed)
   tasks = sets.tight_set(edit rng)
+  events = sets.random_events(tasks, until, rng)
 
-  var costs = copy rng, events = List<Event>()
-  kiln.simulate_into(
-    Plan(tasks),
-    until,
-    job => sets.random_cost(edit costs, tasks[job.task]),
-    event => events.push(event),
-  )
-
-  costs = copy rng
+  var costs = copy rng
   var plain = Model(tasks, model.virtual_deadlines(tasks) else panic("the set is accepted"))
   for now in 0..Int(until) {
     for at, task in tasks {
@@ -123,23 +116,11 @@ test "a simulation agrees with the model, and accounts for every job" (seed: u64
   }
 }
 
-fn events_of(tasks: [Task], take rng: Rng) -> List<Event> {
-  var events = List<Event>()
-  kiln.simulate_into(
-    Plan(tasks),
-    until: 1000,
-    job => sets.random_cost(edit rng, tasks[job.task]),
-    event => events.push(event),
-  )
-
-  events
-}
-
 test "patience changes nothing in a simulation but what becomes of the jobs put aside" (seed: u64) {
   var rng = random.new(seed)
   tasks = sets.tight_set(edit rng)
   var aside = Set<(Int, Int)>(), others = List<Event>()
-  for event in events_of(tasks, rng) {
+  for event in sets.random_events(tasks, until: 1000, rng) {
     id = (Int(event.job.task), event.job.number)
     if event.what is :put_aside(cause) {
       aside.add(id)
@@ -153,5 +134,5 @@ test "patience changes nothing in a simulation but what becomes of the jobs put 
   }
 
   expect aside.is_empty()
-  expect others == events_of(sets.without_patience(tasks), rng)
+  expect others == sets.random_events(sets.without_patience(tasks), until: 1000, rng)
 }

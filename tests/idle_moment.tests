@@ -27,13 +27,9 @@ fn has_vital_work_across(tick: Int, plan: Plan, events: [Event]) -> Bool {
 test "routine work is never held back once the vital work has run out" (seed: u64) {
   var rng = random.new(seed)
   plan = Plan(crowded_set(edit rng))
-  var events = List<Event>()
-  kiln.simulate_into(
-    plan,
-    until: 500,
-    job => if rng.below(3) == 0 { 0 } else { sets.random_cost(edit rng, plan.tasks[job.task]) },
-    event => events.push(event),
-  )
+  events = sets.events_of(plan, until: 500, job => {
+    if rng.below(3) == 0 { 0 } else { sets.random_cost(edit rng, plan.tasks[job.task]) }
+  })
 
   for event in events {
     if event.what is :resumed(cause) {

@@ -1,6 +1,6 @@
 // The model takes a step for each tick, so it can't follow a simulation to the end of the clock.
 
-import kiln { Event, Plan, Task }
+import kiln { Plan, Task }
 import random
 import ./sets
 
@@ -23,17 +23,12 @@ test "at the largest times, each job comes on time, gets its cost and ends once"
   var rng = random.new(seed)
   tasks = sets.tight_set(edit rng)
   plan = Plan(tasks.map(task => stretched(task)))
-  var costs = Map<(Int, Int), Int>(), events = List<Event>()
-  kiln.simulate_into(
-    plan,
-    until,
-    job => {
-      cost = sets.random_cost(edit rng, tasks[job.task]) * unit
-      costs[(job.task, job.number)] = cost
-      cost
-    },
-    event => events.push(event),
-  )
+  var costs = Map<(Int, Int), Int>()
+  events = sets.events_of(plan, until, job => {
+    cost = sets.random_cost(edit rng, tasks[job.task]) * unit
+    costs[(job.task, job.number)] = cost
+    cost
+  })
 
   expect costs.size == plan.tasks.sum(task => until.ceil_div(task.period))
   for event in events {

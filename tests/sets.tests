@@ -1,6 +1,6 @@
-// Makes sets of tasks for the other tests.
+// Makes sets of tasks for the other tests, and simulates them.
 
-import kiln { Task }
+import kiln { Event, Job, Plan, Task, Ticks }
 import random { Rng }
 import ./model
 
@@ -58,4 +58,17 @@ pub fn random_cost(edit rng: Rng, task: Task) -> Int {
     4 => 0
     else => task.usual_cost
   }
+}
+
+// Every event of a simulation, including the `finished` ones that a report leaves out.
+pub fn events_of(plan: Plan, until: Ticks, cost_of: fn(Job) -> Ticks) -> List<Event> {
+  var events = List<Event>()
+  kiln.simulate_into(plan, until, cost_of, event => events.push(event))
+  events
+}
+
+// The same, with random costs. The caller's `rng` is left as it was, so it can draw them again.
+pub fn random_events(tasks: [Task], until: Ticks, rng: Rng) -> List<Event> {
+  var costs = copy rng
+  events_of(Plan(tasks), until, job => random_cost(edit costs, tasks[job.task]))
 }

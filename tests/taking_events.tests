@@ -29,15 +29,8 @@ test "whenever events are taken, each comes out once and in order, and none is k
   var rng = random.new(seed), moments = random.new(~seed)
   tasks = sets.tight_set(edit rng)
   plan = Plan(tasks)
-  var report = Report(plan), costs = copy rng, events = List<Event>(), taken = List<Event>()
-  kiln.simulate_into(
-    plan,
-    until: 300,
-    job => sets.random_cost(edit costs, tasks[job.task]),
-    event => events.push(event),
-  )
-
-  for event in events {
+  var report = Report(plan), taken = List<Event>()
+  for event in sets.random_events(tasks, until: 300, rng) {
     report.record(event)
     while moments.below(8) == 0 {
       taken += report.take_log()
