@@ -1,237 +1,123 @@
 // Tries everything that can happen to small sets: every time at which each job can be released or
-// withdrawn, and every cost that it can have, for ever. The rules are checked from the events
-// alone.
+// withdrawn, and every cost that it can have, for ever. An onlooker checks the rules from the
+// events alone.
 
-import kiln { Event, Job, Kernel, Plan, Task }
+import kiln { Job, Kernel, Plan, Task, Ticks }
 import ./model
+import ./onlooker { Onlooker }
 import ./sets
 
-// A kernel, and what its events have told an onlooker.
+// A kernel, and what an onlooker has seen of it.
 type World { kernel: Kernel, seen: Onlooker }
 
-type Onlooker {
-  pending: List<Job?>,
-  earliest_release: List<Int>,
-  release_counts: List<Int>,
-  // Whether another job was waiting when each task's job last ran, and when each hold ends.
-  has_held_up: List<Bool>,
-  held_until: List<Int>,
-  overrun_at: Int? = none,
-  // The task whose pending job started the overrun.
-  first_to_overrun: Int? = none,
-  // The event that has to come next, since a job that ran long has finished without being named.
-  owed: Event? = none,
-  // Routine jobs that were pending at the switch, and haven't been reported as shed or put aside.
-  suspended: List<Job> = [],
-  aside: List<Aside> = [],
-}
+// ## The worlds that are one call away
 
-data Aside { job: Job, overrun_at: Int }
-
-fn Onlooker.is_spare(self) -> Bool { @overrun_at is none and @pending.all(job => job is none) }
-
-// Hears of the end of a job that was put aside.
-fn Onlooker.hear_last(edit self, task: Task, aside: Aside, event: Event) {
-  job = event.job
-  expect job == aside.job
-  match event.what {
-    :caught_up => expect event.at <= job.deadline
-    :cut_off => expect event.at <= job.deadline and job.ticks_used == task.usual_cost
-    :shed(cause) => {
-      expect cause.at == aside.overrun_at and job.ticks_used < task.usual_cost
-      expect event.at >= job.deadline
-      expect @is_spare() or @pending[job.task]?.released == event.at
-    }
-    else => panic("only its end can happen to a job that was put aside")
-  }
-}
-
-fn Onlooker.hear(edit self, tasks: [Task], event: Event) {
-  job = event.job
-  task = tasks[job.task]
-  if @owed.take() is some(owed) {
-    expect event == owed
-    return
-  }
-
-  if @aside.find_where(other => other.job.task == job.task and other.job.number == job.number)
-      is some(at) {
-    @hear_last(task, @aside.remove(at), event)
-    return
-  }
-
-  match event.what {
-    :finished | :cut_off => {
-      expect @pending[job.task] == job and event.at <= job.deadline
-      if event.what is :cut_off { expect job.ticks_used == task.pessimistic_cost }
-      @pending[job.task] = none
-      if @first_to_overrun == job.task {
-        @first_to_overrun = none
-      } else if event.what is :finished and job.ticks_used > task.usual_cost {
-        @owed = Event { ..event, what: :also_overran }
-      }
-    }
-    :overran(overrun) => {
-      expect @overrun_at is none and task.is_vital and @pending[job.task] == job
-      expect job.ticks_used == task.usual_cost
-      @overrun_at = event.at
-      @first_to_overrun = job.task
-      for at, other in tasks {
-        if not other.is_vital and @pending[at].take() is some(routine) { @suspended.push(routine) }
-      }
-
-      expect overrun.suspended == @suspended.size
-    }
-    :shed(cause) | :put_aside(cause) => {
-      expect @overrun_at == cause.at and not task.is_vital
-      expect (event.what is :put_aside(_)) == (task.is_patient and event.at < job.deadline)
-      if event.what is :put_aside(_) { @aside.push(Aside { job, overrun_at: cause.at }) }
-      if @pending[job.task] == job {
-        @pending[job.task] = none
-      } else {
-        _ = @suspended.remove(@suspended.find(job) else panic("it was never released"))
-      }
-    }
-    :resumed(cause) => {
-      expect @overrun_at == cause.at and @suspended.is_empty()
-      expect @pending.all(other => other is none)
-      @overrun_at = none
-    }
-    :also_overran => panic("no job that ran long has just finished unnamed")
-    :caught_up => panic("it was never put aside")
-    :withdrawn => {
-      expect @pending[job.task] == job and not task.is_vital and @overrun_at is none
-      @pending[job.task] = none
-      @earliest_release[job.task] = job.released + 1
-      if @has_held_up[job.task] {
-        wait = (job.ticks_used * task.period).ceil_div(task.usual_cost)
-        @held_until[job.task] = job.released + wait
-      }
-    }
-  }
-
-  if @is_spare() or @overrun_at is not none {
-    for edit tick in @held_until { tick = 0 }
-  }
-}
-
-// Returns the worlds that are one call away.
 fn World.successors(self, tasks: [Task]) -> List<World> {
-  now = @kernel.now
   var worlds = List<World>()
-  for at, task in tasks {
-    if not task.is_vital and @seen.pending[at] is not none {
-      var next = copy self
-      next.kernel.withdraw(at, event => next.seen.hear(tasks, event))
-      expect next.seen.pending[at] is none
-      worlds.push(next)
-    }
-
-    if now < @seen.earliest_release[at] { continue }
-    var next = copy self
-    if now < @seen.held_until[at] {
-      expect next.kernel.release(at, _ => {}) fails :after_withdrawal(tick)
-        and tick == @seen.held_until[at]
-      continue
-    }
-
-    number = @seen.release_counts[at]
-    deadline = now + task.period
-    next.seen.pending[at] = Job { task: at, number, released: now, deadline, ticks_used: 0 }
-    next.seen.earliest_release[at] = deadline
-    next.seen.release_counts[at] += 1
-    next.seen.has_held_up[at] = false
-    next.kernel.release(at, event => next.seen.hear(tasks, event))
-    expect next.seen.aside.all(aside => aside.job.task != at or aside.job.number == number)
-    worlds.push(next)
+  for at in 0..tasks.size {
+    if @after_withdrawal(tasks, at) is some(next) { worlds.push(next) }
+    if @after_release(tasks, at) is some(next) { worlds.push(next) }
   }
 
-  var next = copy self
-  turn = @kernel.running() else {
-    expect @seen.is_spare() and @seen.aside.is_empty()
-    next.kernel.advance(1, event => next.seen.hear(tasks, event))
-    return worlds + [next]
-  }
-
-  if @seen.is_spare() {
-    expect @seen.aside.min_by(aside => (aside.job.deadline, aside.job.task))?.job == turn.job
-    left = tasks[turn.job.task].usual_cost - turn.job.ticks_used
-    expect turn.budget == min(left, turn.job.deadline - now) and turn.budget > 0
+  running = @kernel.running()
+  @seen.check_turn(tasks, running, @kernel.now)
+  if running is some(turn) {
+    worlds.push(@after_finishing(tasks, turn.job, ticks: 0))
+    worlds.push(@after_a_tick(tasks, turn.job))
+    worlds.push(@after_finishing(tasks, turn.job, ticks: 1))
   } else {
-    expect @seen.pending[turn.job.task] == turn.job
+    worlds.push(@after_a_tick(tasks, running: none))
   }
 
-  next.kernel.finish(
-    turn.job.task,
-    turn.job.number,
-    ticks: 0,
-    event => next.seen.hear(tasks, event),
-  )
-  worlds.push(next)
-
-  for is_done in [false, true] {
-    next = copy self
-    if edit next.seen.aside.first_where(aside => aside.job == turn.job) is some(aside) {
-      aside.job.ticks_used += 1
-    } else {
-      next.seen.pending[turn.job.task] = Job { ..turn.job, ticks_used: turn.job.ticks_used + 1 }
-      next.seen.has_held_up[turn.job.task] = @seen.pending.count(job => job is not none) > 1
-    }
-
-    if is_done {
-      next.kernel.finish(
-        turn.job.task,
-        turn.job.number,
-        ticks: 1,
-        event => next.seen.hear(tasks, event),
-      )
-    } else {
-      next.kernel.advance(1, event => next.seen.hear(tasks, event))
-    }
-
-    worlds.push(next)
-  }
-
+  for edit next in worlds { next.seen.end_call(next.kernel.now) }
   worlds
 }
 
-// Worlds with the same summary differ only by a shift in time, and in what their events will say.
-fn World.summary(self, tasks: [Task]) -> List<Int> {
-  var parts: List<Int> = [Int(@seen.overrun_at is none), @seen.first_to_overrun else -1]
-  for at, job in @seen.pending {
-    parts.push(max(@seen.earliest_release[at] - @kernel.now, 0))
-    parts.push(job?.ticks_used else -1)
-    parts.push(@seen.suspended.count(other => other.task == at))
-    if tasks[at].is_vital { continue }
+// This is none if the task has no job that can be withdrawn.
+fn World.after_withdrawal(self, tasks: [Task], task: Size) -> World? {
+  if tasks[task].is_vital or @seen.views[task].pending is none { return none }
 
-    parts.push(Int(job is not none and @seen.has_held_up[at]))
-    parts.push(max(@seen.held_until[at] - @kernel.now, 0))
-    if not tasks[at].is_patient { continue }
+  var next = copy self
+  next.kernel.withdraw(task, event => next.seen.hear(tasks, event))
+  expect next.seen.views[task].pending is none
+  next
+}
 
-    in_time =
-      @seen.suspended.first_where(other => other.task == at and other.deadline > @kernel.now)
-    parts.push(in_time?.ticks_used else -1)
-    parts.push(@seen.aside.first_where(aside => aside.job.task == at)?.job.ticks_used else -1)
+// This is none if the task has to wait.
+fn World.after_release(self, tasks: [Task], task: Size) -> World? {
+  view = @seen.views[task]
+  if @kernel.now < view.earliest_release { return none }
+
+  var next = copy self
+  if view.held_until is some(until) and @kernel.now < until {
+    expect next.kernel.release(task, _ => {}) fails :after_withdrawal(tick) and tick == until
+    return none
   }
 
-  parts
+  job = next.seen.note_release(tasks, task, @kernel.now)
+  next.kernel.release(task, event => next.seen.hear(tasks, event))
+  expect next.seen.aside.all(aside => aside.job.task != task or aside.job.number == job.number)
+  next
+}
+
+fn World.after_a_tick(self, tasks: [Task], running: Job?) -> World {
+  var next = copy self
+  if running is some(job) { next.seen.note_tick(job) }
+  next.kernel.advance(1, event => next.seen.hear(tasks, event))
+  next
+}
+
+fn World.after_finishing(self, tasks: [Task], job: Job, ticks: Ticks) -> World {
+  var next = copy self
+  for _ in 0..ticks { next.seen.note_tick(job) }
+  next.kernel.finish(job.task, job.number, ticks, event => next.seen.hear(tasks, event))
+  next
+}
+
+// ## The search
+
+// Worlds with the same summary differ only by a shift in time, and in what their events will say.
+data Summary { is_shedding: Bool, first_to_overrun: Int?, tasks: List<TaskSummary> }
+
+data TaskSummary {
+  ticks_until_release: Int,
+  ticks_held: Int,
+  would_be_held: Bool,
+  suspended_count: Int,
+  // The work that its jobs have done. A suspended one's only matters if it can still be put aside.
+  pending_work: Int?,
+  suspended_work: Int?,
+  aside_work: Int?,
+}
+
+fn World.summary(self, tasks: [Task]) -> Summary {
+  Summary {
+    is_shedding: @seen.overrun_at is not none,
+    first_to_overrun: @seen.first_to_overrun,
+    tasks: List.filled_by(tasks.size, at => @task_summary(tasks[at], at)),
+  }
+}
+
+fn World.task_summary(self, task: Task, at: Size) -> TaskSummary {
+  now = @kernel.now
+  view = @seen.views[at]
+  in_time = @seen.suspended.first_where(job => job.task == at and job.deadline > now)
+  TaskSummary {
+    ticks_until_release: max(view.earliest_release - now, 0),
+    ticks_held: max((view.held_until else now) - now, 0),
+    would_be_held: not task.is_vital and view.pending is not none and view.has_delayed_another,
+    suspended_count: @seen.suspended.count(job => job.task == at),
+    pending_work: view.pending?.ticks_used,
+    suspended_work: if task.is_patient { in_time?.ticks_used } else { none },
+    aside_work: @seen.aside.first_where(aside => aside.job.task == at)?.job.ticks_used,
+  }
 }
 
 fn try_every_run(tasks: [Task]) {
-  seen = Onlooker {
-    pending: List<Job?>.filled(tasks.size, none),
-    earliest_release: List.filled(tasks.size, 0),
-    release_counts: List.filled(tasks.size, 0),
-    has_held_up: List.filled(tasks.size, false),
-    held_until: List.filled(tasks.size, 0),
-  }
-
-  var waiting: List<World> = [World { kernel: Kernel(Plan(tasks)), seen }]
-  var visited = Set<List<Int>>()
+  var waiting: List<World> = [World { kernel: Kernel(Plan(tasks)), seen: Onlooker(tasks.size) }]
+  var visited = Set<Summary>()
   while waiting.pop() is some(world) {
     for next in take world.successors(tasks) {
-      expect next.seen.pending.all(job => (job?.deadline else Int.max_value()) > next.kernel.now)
-      expect next.seen.owed is none
       summary = next.summary(tasks)
       if visited.has(summary) { continue }
       visited.add(summary)
@@ -239,6 +125,8 @@ fn try_every_run(tasks: [Task]) {
     }
   }
 }
+
+// ## The sets
 
 fn vital_tasks(longest: Int) -> List<Task> {
   var tasks = List<Task>()
