@@ -14,6 +14,8 @@ fn resume_routine_work(
   log: fn(Event),
 ) {
   proved require can_shed_from(queue, backlog, slots, now)
+  claim before emit(event, _) { event.what is :shed(_) | :put_aside(_) | :resumed(_) }
+  claim before emit(event, _) { is_new_event(event) }
 
   shed_suspended(edit queue, edit backlog, slots, now, cause, log)
   emit(Event { at: now, job: last, what: :resumed(cause) }, log)
