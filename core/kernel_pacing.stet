@@ -19,7 +19,7 @@ type Standing =
   | kept
   // Another job was waiting when it last ran.
   | delayed_another
-  // It was withdrawn, and had delayed no other.
+  // It was withdrawn without having delayed another.
   | withdrawn
   // It was withdrawn after delaying another, and its ticks are paid for by this tick. The task is
   // held until then, unless `is_hold_lifted` says otherwise.

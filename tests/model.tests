@@ -22,7 +22,12 @@ pub fn virtual_deadlines(tasks: [Task]) -> List<Int>? {
   tasks.map(task => if task.is_vital { Int(usual * task.period / spare) } else { Int(task.period) })
 }
 
-data Pending { job: Job, cost: Int, put_aside_by: Overrun? = none, has_held_up: Bool = false }
+data Pending {
+  job: Job,
+  cost: Int,
+  put_aside_by: Overrun? = none,
+  has_delayed_another: Bool = false,
+}
 
 pub type Model {
   tasks: List<Task>,
@@ -31,7 +36,7 @@ pub type Model {
   pending: List<Pending> = [],
   released: List<Job> = [],
   withdrawn: List<Job> = [],
-  // The withdrawn jobs that held up another, since time was last spare or an overrun was in force.
+  // The withdrawn jobs that delayed another, since time was last spare or an overrun was in force.
   holds: List<Job> = [],
   overrun: Overrun? = none,
   pub readonly events: List<Event> = [],
@@ -72,7 +77,7 @@ pub fn Model.withdraw(edit self, task: Size) -> WithdrawError? {
 
   ended = @pending.remove(at)
   @withdrawn.push(ended.job)
-  if ended.has_held_up { @holds.push(ended.job) }
+  if ended.has_delayed_another { @holds.push(ended.job) }
   @events.push(Event { at: @now, job: ended.job, what: :withdrawn })
   @tidy_up()
   none
@@ -120,7 +125,7 @@ pub fn Model.tick(edit self) -> Int? {
   at = try @first()
   task = @pending[at].job.task
   @pending[at].job.ticks_used += 1
-  @pending[at].has_held_up = @ordinary_count() > 1
+  @pending[at].has_delayed_another = @ordinary_count() > 1
   @settle(at)
   @finish_empty_jobs()
   task
@@ -135,7 +140,7 @@ fn Model.finish_empty_jobs(edit self) {
 
 // Works out what follows from the time that a pending job has had.
 fn Model.settle(edit self, at: Int) {
-  Pending { job, cost, put_aside_by, has_held_up: _ } = @pending[at]
+  Pending { job, cost, put_aside_by, has_delayed_another: _ } = @pending[at]
   task = @tasks[job.task]
   if job.ticks_used == cost or job.ticks_used == task.pessimistic_cost {
     _ = @pending.remove(at)

@@ -138,7 +138,7 @@ test "a task is held where releasing it at once would make another job late" {
   expect bench.report.tallies[count] == Tally { finished: 1, withdrawn: 1, slowest_response: 9 }
 }
 
-test "a job that held up no other leaves no hold, even if one has come since" {
+test "a job that delayed no other leaves no hold, even if one has come since" {
   var bench = usual_bench()
   bench.release(count)
   bench.advance(4)
