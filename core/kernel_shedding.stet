@@ -4,7 +4,7 @@ part of kernel
 
 // Deals with the suspended jobs at the idle moment, and says that routine work resumes. `last` is
 // the vital job that has just ended.
-fn resume_routine_work(
+inline fn resume_routine_work(
   edit queue: Queue,
   edit backlog: Backlog,
   slots: [Slot],
@@ -14,8 +14,6 @@ fn resume_routine_work(
   log: fn(Event),
 ) {
   proved require can_shed_from(queue, backlog, slots, now)
-  claim before emit(event, _) { event.what is :shed(_) | :put_aside(_) | :resumed(_) }
-  claim before emit(event, _) { is_new_event(event) }
 
   shed_suspended(edit queue, edit backlog, slots, now, cause, log)
   emit(Event { at: now, job: last, what: :resumed(cause) }, log)
@@ -123,7 +121,7 @@ fn shed_or_put_aside(
 
 // Follows the end or the withdrawal of the last pending job. That lifts every hold, and the jobs
 // put aside get their turn, unless it's too late.
-fn start_spare_time(edit spare_at: Int, edit backlog: Backlog, now: Int, log: fn(Event)) {
+inline fn start_spare_time(edit spare_at: Int, edit backlog: Backlog, now: Int, log: fn(Event)) {
   spare_at = now
   shed_overdue(edit backlog, now, log)
 }

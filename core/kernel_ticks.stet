@@ -161,6 +161,7 @@ fn Kernel.charge(edit self, turn: Turn, ticks: Ticks) -> Overrun? {
 
 // Ends the running job after some last ticks. That may bring the idle moment, or leave time spare.
 // The kernel's claims don't hold between those steps, so each is given just the fields it needs.
+// They're `inline`, since this takes three times as long to prove otherwise.
 fn Kernel.retire(edit self, turn: Turn, ticks: Ticks, is_done: Bool, log: fn(Event)) {
   proved require @ready_turn() == turn and ticks <= turn.budget
   proved require is_done or turn.job.ticks_used + ticks == @slots[turn.job.task].pessimistic_cost
@@ -204,7 +205,7 @@ fn Kernel.retire(edit self, turn: Turn, ticks: Ticks, is_done: Bool, log: fn(Eve
 }
 
 // Says how a slot's job has ended.
-fn emit_end(slot: Slot, now: Int, is_done: Bool, overrun: Overrun?, log: fn(Event)) {
+inline fn emit_end(slot: Slot, now: Int, is_done: Bool, overrun: Overrun?, log: fn(Event)) {
   emit(Event { at: now, job: slot.job, what: if is_done { :finished } else { :cut_off } }, log)
   if is_done and overrun is some(cause) and slot.has_also_overrun(cause) {
     emit(Event { at: now, job: slot.job, what: :also_overran }, log)
