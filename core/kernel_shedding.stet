@@ -30,7 +30,10 @@ fn shed_suspended(
 ) {
   proved require can_shed_from(queue, backlog, slots, now)
   claim has_shed_none_of(backlog)
+
+  // This follows from the next claim, but it's the form that the proof of `retire` needs.
   claim every emit(event, _) returned _ { event.what is :shed(_) | :put_aside(_) }
+
   claim before emit(event, _) {
     slots.get(event.job.task) is some(slot)
       and is_routine_job(slots, old queue, event.job.task)
@@ -64,7 +67,6 @@ fn shed_suspended(
 
   while queue.first() is some(first) {
     decreases queued_jobs(queue)
-    invariant queue.places() == (old queue).places() and backlog.places() == slots.size
     invariant every at, slot in slots {
       if is_routine_job(slots, old queue, at)
           and queue.time_of(at) is none
@@ -87,8 +89,6 @@ fn shed_suspended(
     }
 
     invariant every emit(event, _) returned _ { queue.time_of(event.job.task) is none }
-    invariant every emit(event, _) returned _ { event.what is :shed(_) | :put_aside(_) }
-    invariant has_shed_none_of(backlog)
 
     spec fuller = queue
     queue.remove(first.task)
